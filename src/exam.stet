@@ -1,0 +1,114 @@
+// The instructor's exam file: reading it, checking it, and making each student's paper from it.
+import json { Json }
+import time
+import ./millis { Millis }
+import ./paper { Cause, NonBlank, Paper, Policy, Question, Section }
+
+// This keeps the arithmetic on times in range, whatever the extension.
+const max_length = 24h * 365
+
+type Length = Text
+  where parse_length(it) is not none, "must be a length of time up to a year, such as 90s or 1h30m"
+
+fn parse_length(text: Str) -> Millis? {
+  length = try time.parse_duration(text)
+  if length < 0s or length > max_length { return none }
+  Millis.of(length.ms())
+}
+
+fn to_millis(length: Length) -> Millis { parse_length(length) else panic("a Length can be parsed") }
+
+data ExamSection { title: NonBlank, time: Length, questions: List<Question> }
+
+data Outages {
+  allowance: Length,
+  max_each: Length? = none,
+  min_length: Length = "15s",
+  causes: List<Cause> = [:reboot, :sleep],
+}
+
+data Extension { extra_percent: u16 = 0, extra_breaks: Length = "0s" }
+
+pub type Exam {
+  title: NonBlank,
+  breaks: Length = "0s",
+  outages: Outages,
+  students: Map<Text, Extension>,
+  sections: List<ExamSection>,
+  spares: List<Question> = [],
+}
+
+Exam is Json
+
+pub data BadExam { reason: Text }
+
+// An unknown field is refused, since a misspelled one could cost a student their extension.
+pub fn Exam.parse(source: [u8]) -> Exam {
+  exam = json.decode_strict<Exam>(source) catch e { fail BadExam { reason: "{e}" } }
+  if exam.find_problem() is some(reason) { fail BadExam { reason } }
+  exam
+}
+
+fn Exam.find_problem(self) -> Text? {
+  if @sections.is_empty() { return "there are no sections" }
+  for section in @sections {
+    if section.questions.is_empty() { return "section {section.title} has no questions" }
+    if to_millis(section.time) == 0 { return "section {section.title} has no time" }
+  }
+
+  // A spare that repeats another question would be one that the student has seen.
+  var ids = Set<Text>(), ids_by_wording = Map<Text, Text>()
+  for question in @questions() + @spares {
+    if ids.has(question.id) { return "two questions have the id {question.id}" }
+    ids.add(question.id)
+
+    wording = question.text.words().list().join(" ")
+    if ids_by_wording.get(wording) is some(earlier) {
+      return "questions {earlier} and {question.id} have the same text"
+    }
+
+    ids_by_wording[wording] = question.id
+  }
+
+  none
+}
+
+fn Exam.questions(self) -> List<Question> { @sections.flat_map(section => copy section.questions) }
+
+pub fn Exam.student_names(self) -> List<Text> { @students.keys() }
+
+// Returns none for a student who isn't listed. A paper says nothing of other students' extensions.
+pub fn Exam.paper_for(self, student: Str) -> Paper? {
+  extension = try @students.get(student)
+  sections = @sections.map(section => Section {
+    title: section.title,
+    time: (to_millis(section.time) * (100 + Int(extension.extra_percent))).ceil_div(100),
+    questions: section.questions,
+  })
+
+  Paper {
+    title: @title,
+    student,
+    sections,
+    spares: @spares,
+    breaks: to_millis(@breaks) + to_millis(extension.extra_breaks),
+    policy: Policy {
+      allowance: to_millis(@outages.allowance),
+      max_each: to_millis(@outages.max_each else @outages.allowance),
+      min_length: to_millis(@outages.min_length),
+      causes: @outages.causes,
+    },
+  }
+}
+
+// Returns the ids of the questions that would be left without a spare if each were replaced once.
+pub fn Exam.ids_without_spare(self) -> List<Text> {
+  var pool = Map<(Text, u32), Int>(), ids = List<Text>()
+  for spare in @spares { pool.increment((spare.topic, spare.points)) }
+  for question in @questions() {
+    edit count = pool.get_or_insert((question.topic, question.points), 0)
+    if count == 0 { ids.push(question.id) } else { count -= 1 }
+  }
+
+  ids
+}

@@ -1,0 +1,60 @@
+import ./samples
+
+fn problem_with(from: Str, to: Str) -> Text {
+  _ = Exam.parse(samples.exam_json().replace(from, to)) catch e { return e.reason }
+  "none"
+}
+
+test "an extension lengthens each section and the breaks, for that student alone" {
+  ann = samples.paper_for("ann")
+  expect ann.sections.map(section => section.time) == [900_000, 1_800_000] and ann.breaks == 600_000
+
+  bo = samples.paper_for("bo")
+  expect bo.sections.map(section => section.time) == [600_000, 1_200_000] and bo.breaks == 300_000
+  expect ann.policy == bo.policy
+}
+
+test "a student who isn't listed gets no paper" {
+  expect Exam.parse(samples.exam_json()).paper_for("Ann") is none
+}
+
+test "the outage policy needs only an allowance" {
+  exam = Exam.parse("""
+    \{"title": "T", "outages": \{"allowance": "2m"}, "students": \{"cy": \{}}, "sections": [
+      \{"title": "S", "time": "1m", "questions": [\{"id": "q", "topic": "t", "points": 1, "text": "?"}]}
+    ]}
+    """)
+  expect exam.paper_for("cy")?.policy == Policy {
+    allowance: 120_000,
+    max_each: 120_000,
+    min_length: 15_000,
+    causes: [:reboot, :sleep],
+  }
+}
+
+test "mistakes in an exam are refused" {
+  expect problem_with("bin-2", "bin-1") == "two questions have the id bin-1"
+  expect problem_with("Write 22 in", "Write  13 in")
+    == "questions bin-1 and bin-2 have the same text"
+  expect problem_with("20m", "0s") == "section Systems has no time"
+  expect problem_with("20m", each("20", "-1s", "366d")).contains("must be a length of time")
+  expect problem_with("extra_percent", "extra_precent").contains("extra_precent")
+  expect problem_with("\"reboot\"", "\"flood\"").contains("outages.causes[0]")
+  expect problem_with("Write 22 in binary.", " ").contains("can't be blank")
+}
+
+test "an exam needs sections, and a section needs questions" {
+  start = `{"title": "T", "outages": {"allowance": "2m"}, "students": {}, "sections": `
+  expect Exam.parse(start + "[]}") fails BadExam { reason: "there are no sections" }
+  expect Exam.parse(start + `[{"title": "S", "time": "1m", "questions": []}]}`) fails BadExam {
+    reason: "section S has no questions",
+  }
+}
+
+test "a spare covers one question, with its topic and points" {
+  expect Exam.parse(samples.exam_json()).ids_without_spare().is_empty()
+
+  same_kind = samples.exam_json()
+    .replace(`"hex-1", "topic": "hex", "points": 3`, `"hex-1", "topic": "disks", "points": 10`)
+  expect Exam.parse(same_kind).ids_without_spare() == ["disk-1"]
+}

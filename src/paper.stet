@@ -1,0 +1,34 @@
+// One student's copy of an exam, with their extension already added to its times.
+import json { Json }
+import ./millis { Millis }
+
+pub type NonBlank = Text where not it.is_blank(), "can't be blank"
+
+pub data Question { id: NonBlank, topic: NonBlank, points: u32, text: NonBlank }
+pub Question is Json
+
+pub fn Question.can_replace(self, other: Question) -> Bool {
+  @topic == other.topic and @points == other.points
+}
+
+pub data Section { title: Text, time: Millis, questions: List<Question> }
+
+// Why the runner stopped marking time, as far as the operating system can tell.
+pub type Cause = reboot | sleep | kill | freeze | quit
+
+// Which interruptions are refunded, and by how much.
+pub data Policy {
+  allowance: Millis,   // for the whole exam
+  max_each: Millis,    // for one outage
+  min_length: Millis,  // a shorter outage isn't worth changing questions for
+  causes: List<Cause>,
+}
+
+pub data Paper {
+  title: Text,
+  student: Text,
+  sections: List<Section>,
+  spares: List<Question>,
+  breaks: Millis,  // shared among all the breaks between sections
+  policy: Policy,
+} where not sections.is_empty()
