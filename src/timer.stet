@@ -1,0 +1,84 @@
+// The exam's clock. Once it has started, it's always charging either a section or the breaks.
+import ./millis { Millis }
+
+pub type Phase = not_started | in_section | on_break | finished
+
+pub type Timer {
+  pub readonly limits: List<Millis>,  // one for each section
+  pub readonly break_limit: Millis,
+  pub readonly phase: Phase = :not_started,
+  // The time that each closed section took. Its size is the index of the section that's open, or
+  // of the one that comes next.
+  pub readonly closed: List<Millis> = [],
+  pub readonly used: Millis = 0,  // by the open section
+  pub readonly break_used: Millis = 0,
+}
+  claim @closed.size <= @limits.size and (@phase is :finished) == (@closed.size == @limits.size)
+  claim if @phase is :in_section { @used <= @limits[@closed.size] } else { @used == 0 }
+  claim @break_used <= @break_limit
+  claim every index, time in @closed { time <= @limits[index] }
+
+  // A closed section never reopens.
+  claim every method { @closed.size >= old @closed.size }
+
+pub spec fn Timer.charged(self) -> Int { @closed.sum() + @used + @break_used }
+
+pub fn Timer.new(limits: [Millis], break_limit: Millis) -> Timer {
+  require not limits.is_empty()
+
+  Timer { limits, break_limit }
+}
+
+pub fn Timer.is_running(self) -> Bool { @phase is :in_section | :on_break }
+
+pub fn Timer.open_section(self) -> Size? {
+  if @phase is :in_section { @closed.size } else { none }
+}
+
+// Returns the time until the open section or the break runs out.
+pub fn Timer.time_left(self) -> Millis? {
+  match @phase {
+    :in_section => @limits[@closed.size] - @used
+    :on_break => @break_limit - @break_used
+    :not_started | :finished => none
+  }
+}
+
+// Starts the exam, or ends a break. What's left of the breaks is kept for later.
+pub fn Timer.start_section(edit self) {
+  claim @charged() == (old self).charged()
+
+  if @phase is :not_started | :on_break { @phase = :in_section }
+}
+
+// Time that a section didn't use is not carried over.
+pub fn Timer.close_section(edit self) {
+  claim @charged() == (old self).charged()
+
+  if @phase is not :in_section { return }
+  @closed.push(@used)
+  @used = 0
+  @phase = if @closed.size == @limits.size { :finished } else { :on_break }
+}
+
+// Charges the time. When a section runs out the break begins, and when the break runs out the next
+// section does, so staying away gains nothing.
+pub fn Timer.charge(edit self, time: Millis) {
+  claim if (old self).is_running() and @phase is not :finished {
+    @charged() == (old self).charged() + time
+  }
+
+  claim @charged() <= (old self).charged() + time
+
+  var rest = time
+  while @time_left() is some(left) {
+    invariant 0 <= rest <= time and @charged() + rest == (old self).charged() + time
+    invariant @phase is not :not_started or (old @phase) is :not_started
+
+    step = min(rest, left)
+    rest -= step
+    if @phase is :in_section { @used += step } else { @break_used += step }
+    if step < left { return }
+    if @phase is :in_section { @close_section() } else { @start_section() }
+  }
+}
