@@ -85,6 +85,18 @@ pub fn Sheet.section(self, section: Size) -> List<Size> {
   found.sorted().map(((_, index)) => index)
 }
 
+// Returns the indexes of the items whose status isn't what it was.
+pub fn Sheet.changed_since(self, earlier: Sheet) -> List<Size> {
+  require @items.size == earlier.items.size
+
+  var changed = List<Size>()
+  for index, item in @items {
+    if item.status != earlier.items[index].status { changed.push(index) }
+  }
+
+  changed
+}
+
 pub fn Sheet.mark_seen(edit self, index: Size) {
   require index < @items.size and @items[index].place is not none
   claim same_answers(old @items, @items) and @items[index].is_seen()

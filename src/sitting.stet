@@ -1,12 +1,22 @@
 // One student's sitting of an exam. It's a single value, so that the answers and the time used are
 // always saved together.
-import ./gap { Fate, Reading }
+import ./gap { Fate, Gap, Reading }
+import ./millis { Millis }
 import ./paper { Paper, Policy }
+import ./refund { Refund }
 import ./sheet { Item, Sheet, follows, same_answers }
 import ./timer { Timer }
 
 // The last moment that the timer has accounted for.
 pub data Mark { reading: Reading, has_quit: Bool = false }
+
+pub data Interruption {
+  gap: Gap,
+  section: Size,  // the one that was open, or that came after the break
+  was_on_break: Bool,
+  refund: Refund,
+  retired: List<Size>,  // the items that were replaced or locked
+}
 
 pub type Sitting {
   pub readonly title: Text,
@@ -18,7 +28,11 @@ pub type Sitting {
   pub readonly cursor: Size? = none,  // the item that was shown last
   pub readonly started: Moment? = none,
   pub readonly mark: Mark? = none,
+  pub readonly interruptions: List<Interruption> = [],
 }
+  // The refunds never add up to more than the allowance.
+  claim @interruptions.sum(each => each.refund.time) <= @policy.allowance
+
   claim @section_titles.size == @timer.limits.size
   claim if @cursor is some(index) {
     index < @sheet.items.size and @sheet.items[index].status is not :unseen
@@ -37,6 +51,12 @@ pub type Sitting {
     }
   }
 
+  // No interruption is forgotten.
+  claim every method {
+    @interruptions.size >= old @interruptions.size
+      and every index, earlier in old @interruptions { @interruptions[index] == earlier }
+  }
+
   // Only the student's own typing changes an answer.
   claim every method except [write] { same_answers(old @sheet.items, @sheet.items) }
 
@@ -49,6 +69,12 @@ pub fn Sitting.new(paper: Paper) -> Sitting {
     timer: Timer.new(paper.sections.map(section => section.time), paper.breaks),
     sheet: Sheet.new(paper),
   }
+}
+
+pub fn Sitting.refunded(self) -> Millis {
+  claim result <= @policy.allowance
+
+  @interruptions.sum(each => each.refund.time)
 }
 
 // Returns the index of the question that the student is on, unless it has been replaced or its
@@ -113,12 +139,72 @@ pub fn Sitting.quit(edit self) {
 // Accounts for all the time since the last mark, and makes a new one. A finished sitting keeps the
 // mark at which it was found to be over.
 pub fn Sitting.catch_up(edit self, now: Reading, is_restart: Bool) {
+  // Within one boot, every millisecond is either charged or refunded.
+  claim if (old @timer).is_running() and @timer.phase is not :finished and old @mark is some(last) {
+    if last.reading.boot == now.boot and last.reading.uptime <= now.uptime {
+      @timer.charged() + @refunded()
+        == (old @timer).charged() + (old self).refunded() + now.uptime - last.reading.uptime
+    }
+  }
+
+  // After a refund, no question that was seen can be answered.
+  claim if @refunded() > (old self).refunded() {
+    every item in @sheet.items { not item.is_exposed(@timer.closed.size) }
+  }
+
+  // Every restart is in the account.
+  claim if is_restart and (old @timer).is_running() {
+    @interruptions.size == old @interruptions.size + 1
+  }
+
   if @timer.phase is :finished { return }
   if @timer.is_running() {
     last = @mark else panic("a running sitting has a mark")
     fate: Fate = if not is_restart { :still_running } else if last.has_quit { :quit } else { :died }
-    @timer.charge(gap.between(last.reading, now, fate).length)
+    missed = gap.between(last.reading, now, fate)
+    if missed.is_interruption() { @settle(missed) } else { @timer.charge(missed.length) }
   }
 
   @mark = Mark { reading: now }
+}
+
+// Charges what isn't refunded of a gap. The student may have spent it thinking, so the questions
+// that they had seen stay open only if the whole of it is charged.
+fn Sitting.settle(edit self, missed: Gap) {
+  var granted = refund.allowed(@policy, missed, @policy.allowance - @refunded())
+
+  // Try the refund on copies, to see whether it helps and whether the spares are enough.
+  var refunded_timer = copy @timer, retired_sheet = copy @sheet
+  refunded_timer.charge(missed.length - granted.time)
+  has_spares = retired_sheet.retire_exposed(refunded_timer.closed.size)
+  if granted.time > 0 and refunded_timer.phase is :finished {
+    granted = Refund { verdict: :too_late }
+  }
+
+  if granted.time > 0 and not has_spares { granted = Refund { verdict: :no_spares } }
+
+  var retired = List<Size>()
+  if must_retire(missed.evidence, granted.time > 0, has_spares) {
+    retired = retired_sheet.changed_since(@sheet)
+    @sheet = retired_sheet
+  }
+
+  @interruptions.push(Interruption {
+    gap: missed,
+    section: @timer.closed.size,
+    was_on_break: @timer.phase is :on_break,
+    refund: granted,
+    retired,
+  })
+
+  @timer.charge(missed.length - granted.time)
+}
+
+// A date can hide part of a gap, so it's trusted only when the spares have run out.
+table must_retire(evidence: gap.Evidence, is_refunded: Bool, has_spares: Bool) -> Bool {
+  _            | true  | _     => true
+  :measured    | false | _     => false
+  :by_date     | false | true  => true
+  :by_date     | false | false => false
+  :lower_bound | false | _     => true
 }
