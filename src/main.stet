@@ -5,12 +5,16 @@ import printf
 import system
 import ./exam { Exam }
 import ./millis { clock_text }
+import ./sitting { Sitting }
+import ./storage
 
 // Runs a timed exam that survives outages.
 data Options { command: Command }
 
 type Command =
   | check(exam: cli.File)  // check an exam file, and list each student's times
+  // make the folder that a student takes home
+  | issue(exam: cli.File, student: Text, folder: cli.File)
 
 Options is cli.Cli { command as "COMMAND" }
 
@@ -36,9 +40,18 @@ fn check(path: Path) {
   }
 }
 
+fn issue(path: Path, student: Str, folder: Path) {
+  paper = read_exam(path).paper_for(student)
+    else fail Failure { message: "{path.display()} doesn't list a student named {student}" }
+  storage.create(folder, Sitting.new(paper)) catch e {
+    fail Failure { message: "can't issue the exam: {e}" }
+  }
+}
+
 fn run(command: Command) {
   match command {
     :check(file) => check(file.path())
+    :issue(file, student, folder) => issue(file.path(), student, folder.path())
   }
 }
 

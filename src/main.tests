@@ -1,5 +1,7 @@
 // These tests run the real main on a simulated machine.
-import server/scenarios { CommandResult, run_command, write_file }
+import server/scenarios {
+  CommandResult, check_all_or_nothing, read_file_bytes, run_command, write_file,
+}
 import ./samples
 
 fn with_exam(scene: fn()) {
@@ -39,4 +41,22 @@ test "check says what's wrong with a file" with scenarios {
       stderr: "examclock: exam.json: two questions have the id bin-1\n",
     }
   })
+}
+
+test "issue makes a sitting for a listed student, and never overwrites one" with scenarios {
+  with_exam(() => {
+    expect run_command("issue exam.json cy desk") == CommandResult {
+      exit_code: 1,
+      stderr: "examclock: exam.json doesn't list a student named cy\n",
+    }
+
+    expect run_command("issue exam.json bo desk") == CommandResult {}
+    issued = read_file_bytes("desk/sitting")
+    expect run_command("issue exam.json ann desk").exit_code == 1
+    expect issued is not none and read_file_bytes("desk/sitting") == issued
+  })
+}
+
+test "whatever fails, a sitting is issued whole or not at all" with scenarios {
+  with_exam(() => check_all_or_nothing("issue exam.json bo desk"))
 }

@@ -4,25 +4,28 @@ import ./millis { Millis }
 import ./paper { Policy }
 
 // Why a gap got the refund that it did.
-pub table Verdict   | reason: Str {
-  granted           | "the policy covers it"
-  capped            | "that is the most that the policy allows"
-  not_covered       | "the policy doesn't cover this cause"
-  too_short         | "it was too short"
-  allowance_spent   | "no allowance was left"
-  unverifiable      | "its length can't be trusted"
-  no_spares         | "there were too few spare questions"
-  too_late          | "the exam would have ended even with a refund"
+pub table Verdict | reason: Str {
+  granted         | "the policy covers it"
+  capped          | "that is the most that the policy allows"
+  not_covered     | "the policy doesn't cover this cause"
+  too_short       | "it was too short"
+  allowance_spent | "no allowance was left"
+  unverifiable    | "its length can't be trusted"
+  no_spares       | "there were too few spare questions"
+  too_late        | "the exam would have ended even with a refund"
 }
 
 pub data Refund { time: Millis = 0, verdict: Verdict }
 
 pub fn allowed(policy: Policy, gap: Gap, allowance_left: Millis) -> Refund {
-  claim result.time == if gap.evidence is not :lower_bound and policy.causes.has(gap.cause) and gap.outage >= policy.min_length {
-    min(gap.outage, min(policy.max_each, allowance_left))
-  } else {
-    0
-  }
+  claim result.time
+    == if gap.evidence is not :lower_bound
+        and policy.causes.has(gap.cause)
+        and gap.outage >= policy.min_length {
+          min(gap.outage, min(policy.max_each, allowance_left))
+        } else {
+          0
+        }
 
   // Nobody comes back from an outage with more time than they had before it.
   claim result.time <= gap.length and result.time <= allowance_left

@@ -1,4 +1,5 @@
 // The questions of one sitting, their answers, and the pool of spares.
+import bytes { Bytes }
 import ./paper { Paper, Question }
 
 pub type Status =
@@ -43,6 +44,8 @@ pub type Sheet { pub readonly items: List<Item> }
   }
 
   claim every method { follows(old @items, @items) }
+
+pub Sheet is Bytes
 
 // What may become of the items over any length of time.
 pub spec fn follows(before: [Item], after: [Item]) -> Bool {

@@ -1,5 +1,6 @@
 // One student's sitting of an exam. It's a single value, so that the answers and the time used are
 // always saved together.
+import bytes { Bytes }
 import ./gap { Fate, Gap, Reading }
 import ./millis { Millis }
 import ./paper { Paper, Policy }
@@ -59,6 +60,8 @@ pub type Sitting {
 
   // Only the student's own typing changes an answer.
   claim every method except [write] { same_answers(old @sheet.items, @sheet.items) }
+
+pub Sitting is Bytes { is_saved = true }
 
 pub fn Sitting.new(paper: Paper) -> Sitting {
   Sitting {

@@ -1,4 +1,5 @@
 // The exam's clock. Once it has started, it's always charging either a section or the breaks.
+import bytes { Bytes }
 import ./millis { Millis }
 
 pub type Phase = not_started | in_section | on_break | finished
@@ -20,6 +21,8 @@ pub type Timer {
 
   // A closed section never reopens.
   claim every method { @closed.size >= old @closed.size }
+
+pub Timer is Bytes
 
 pub spec fn Timer.charged(self) -> Int { @closed.sum() + @used + @break_used }
 
