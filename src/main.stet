@@ -5,6 +5,7 @@ import printf
 import system
 import ./exam { Exam }
 import ./millis { clock_text }
+import ./report
 import ./sitting { Sitting }
 import ./storage
 
@@ -12,8 +13,9 @@ import ./storage
 data Options { command: Command }
 
 type Command =
-  | check(exam: cli.File)  // check an exam file, and list each student's times
+  | check(exam: cli.File)     // check an exam file, and list each student's times
   // make the folder that a student takes home
+  | report(folder: cli.File)  // print the answers and the interruptions
   | issue(exam: cli.File, student: Text, folder: cli.File)
 
 Options is cli.Cli { command as "COMMAND" }
@@ -48,10 +50,29 @@ fn issue(path: Path, student: Str, folder: Path) {
   }
 }
 
+fn load(folder: Path) -> Sitting {
+  storage.load(folder) catch e {
+    fail Failure {
+      message: match e {
+        io.Error(reason) => "can't read the sitting: {reason}"
+        storage.Damaged(_) => "the sitting in {folder.display()} is damaged"
+      },
+    }
+  }
+}
+
+fn print_report(folder: Path) {
+  sitting = load(folder)
+  io.write_stdout(report.text(sitting)) catch e {
+    fail Failure { message: "the report is incomplete: {e}" }
+  }
+}
+
 fn run(command: Command) {
   match command {
     :check(file) => check(file.path())
     :issue(file, student, folder) => issue(file.path(), student, folder.path())
+    :report(folder) => print_report(folder.path())
   }
 }
 

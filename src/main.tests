@@ -60,3 +60,17 @@ test "issue makes a sitting for a listed student, and never overwrites one" with
 test "whatever fails, a sitting is issued whole or not at all" with scenarios {
   with_exam(() => check_all_or_nothing("issue exam.json bo desk"))
 }
+
+test "report reads a sitting, and refuses one that's missing or damaged" with scenarios {
+  with_exam(() => {
+    expect run_command("report desk").stderr.contains("no such file or folder")
+
+    _ = run_command("issue exam.json ann desk")
+    expect run_command("report desk").stdout
+      .contains("Student: ann\nNOT STARTED.\nBreaks: 0:00 of 10:00")
+
+    write_file("desk/sitting", "shopping list")
+    expect run_command("report desk")
+      == CommandResult { exit_code: 1, stderr: "examclock: the sitting in desk is damaged\n" }
+  })
+}

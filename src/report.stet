@@ -1,0 +1,153 @@
+// What the instructor gets: the answers, and an account of every interruption.
+import printf
+import time
+import ./gap { Gap }
+import ./millis { clock_text }
+import ./paper { Cause }
+import ./sheet { Item }
+import ./sitting { Interruption, Sitting }
+
+pub fn text(sitting: Sitting) -> Text {
+  var lines = summary(sitting)
+  for section in 0..sitting.section_titles.size {
+    lines += ["", section_heading(sitting, section)]
+    for index in sitting.sheet.section(section) {
+      lines += question_lines(sitting, sitting.sheet.items[index])
+    }
+  }
+
+  replaced = sitting.sheet.items.filter(item => item.status is :replaced(_))
+  if not replaced.is_empty() { lines += ["", "Replaced questions, which don't count"] }
+  for item in replaced { lines += question_lines(sitting, item) }
+
+  lines += ["", "Interruptions: {sitting.interruptions.size}"]
+  for index, interruption in sitting.interruptions {
+    lines += ["", "  {index + 1}. {when_and_where(interruption)}"]
+    lines += explain(sitting, interruption).map(line => "     {line}")
+  }
+
+  // The student chose some of this text, and it's going to the instructor's terminal.
+  lines.map(line => printf.replace_control_chars(line) + "\n").join("")
+}
+
+fn summary(sitting: Sitting) -> List<Text> {
+  timer = sitting.timer
+  var lines: List<Text> = [sitting.title, "Student: {sitting.student}"]
+  if sitting.started is some(start) and sitting.mark is some(mark) {
+    lines.push("Started: {date_text(start)}")
+    lines.push(
+      if timer.is_running() {
+        "NOT FINISHED. Nothing is recorded after {date_text(mark.reading.date)}."
+      } else {
+        "Finished, and last saved: {date_text(mark.reading.date)}"
+      }
+    )
+  } else {
+    lines.push("NOT STARTED.")
+  }
+
+  lines.push("Breaks: {clock_text(timer.break_used)} of {clock_text(timer.break_limit)}")
+  lines.push("Refunded: {clock_text(sitting.refunded())} of {clock_text(sitting.policy.allowance)}")
+  lines
+}
+
+fn section_heading(sitting: Sitting, section: Size) -> Text {
+  timer = sitting.timer
+  limit = clock_text(timer.limits[section])
+  state = if timer.closed.get(section) is some(used) {
+    "closed, {clock_text(used)} of {limit} used"
+  } else if timer.open_section() == section {
+    "open, {clock_text(timer.used)} of {limit} used"
+  } else {
+    "not begun, {limit}"
+  }
+
+  "Section {section + 1}: {sitting.section_titles[section]} ({state})"
+}
+
+// The student can run a report too, so it gives away nothing of a question that they haven't seen.
+fn question_lines(sitting: Sitting, item: Item) -> List<Text> {
+  if not item.is_seen() { return ["", "  {number(item)} (never shown)"] }
+
+  question = item.question
+  note = match item.status {
+    :locked => ", locked after an interruption"
+    :replaced(by) => ", replaced by {name(sitting.sheet.items[by])}"
+    :unseen | :open | :answered => ""
+  }
+
+  points = Int(question.points).with_noun("point", "points")
+  heading = "  {number(item)} {question.id} ({question.topic}, {points}{note})"
+  answer: List<Text> = if item.answer.is_blank() {
+    ["    (no answer)"]
+  } else {
+    quoted(item.answer, "    > ")
+  }
+
+  [Text(), heading] + quoted(question.text, "    ") + answer
+}
+
+// Each line has the prefix, so that an answer can't pass for a part of the report.
+fn quoted(content: Str, prefix: Str) -> List<Text> {
+  content.lines().map(line => prefix + line.replace("\t", "    "))
+}
+
+fn number(item: Item) -> Text {
+  place = item.place else panic("only questions that have a place are reported")
+  "{place.section + 1}.{place.position + 1}"
+}
+
+fn name(item: Item) -> Text {
+  if item.is_seen() { item.question.id } else { "a spare" }
+}
+
+// Writes a date in UTC, to the second.
+fn date_text(moment: Moment) -> Text {
+  time.format(Moment.from_seconds(moment.seconds())).replace(".000Z", "Z")
+}
+
+fn when_and_where(interruption: Interruption) -> Text {
+  place = if interruption.was_on_break { "the break before section" } else { "section" }
+  "{date_text(interruption.gap.from)} to {date_text(interruption.gap.to)}, in {place} {interruption.section + 1}"
+}
+
+// Says what happened, and what was done about it. The student is shown this too.
+pub fn explain(sitting: Sitting, interruption: Interruption) -> List<Text> {
+  refund = interruption.refund
+  var lines: List<Text> = [
+    describe(interruption.gap.cause),
+    bounds(interruption.gap),
+    "Refunded {clock_text(refund.time)}, since {refund.verdict.reason}.",
+  ]
+
+  for index in interruption.retired {
+    item = sitting.sheet.items[index]
+    outcome = if item.status is :replaced(by) {
+      "replaced by {name(sitting.sheet.items[by])}"
+    } else {
+      "locked as it stood"
+    }
+
+    lines.push("Question {number(item)} ({item.question.id}) was {outcome}.")
+  }
+
+  lines
+}
+
+table describe(cause: Cause) -> Str {
+  :reboot => "The computer lost power, or was restarted or changed."
+  :sleep  => "The computer was asleep."
+  :kill   => "The runner was killed or closed, and the computer stayed on."
+  :freeze => "The runner was frozen, or couldn't save."
+  :quit   => "The student quit the runner."
+}
+
+fn bounds(gap: Gap) -> Text {
+  length = clock_text(gap.length)
+  outage = "At least {clock_text(gap.outage)} of it was lost."
+  match gap.evidence {
+    :measured => "{length} went unrecorded, by the system's uptime. {outage}"
+    :by_date => "{length} went unrecorded, if the computer's date is right. {outage}"
+    :lower_bound => "{length} or more went unrecorded. THE COMPUTER'S CLOCK WAS SET BACK."
+  }
+}
