@@ -31,3 +31,12 @@ pub fn create(folder: Path, sitting: Sitting) {
 }
 
 pub fn load(folder: Path) -> Sitting { decode(io.read(sitting_path(folder))) else fail Damaged {} }
+
+// The sitting is on the disk when this returns, even if the power then fails.
+pub fn save(folder: Path, sitting: Sitting) {
+  claim if succeeds {
+    any io.save(_, contents, is_durable) returned _ { is_durable and contents == encode(sitting) }
+  }
+
+  io.save(sitting_path(folder), encode(sitting))
+}

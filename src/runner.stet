@@ -1,0 +1,112 @@
+// A sitting in progress. Every change is saved before it can be shown, so the student never sees a
+// question, a closed section or the word "saved" that a crash could take back.
+import ./gap { max_silence }
+import ./machine { Machine }
+import ./millis { Millis }
+import ./sitting { Sitting }
+import ./storage
+
+const mark_interval = 1000
+
+pub type Action = mark | proceed | move_by(Int) | close_section | quit
+
+pub type Runner {
+  folder: Path,
+  machine: Machine,
+  sitting: Sitting,
+  next_mark: Millis = 0,               // an uptime
+  pub readonly trouble: Text? = none,  // why the sitting isn't on the disk as it is here
+  pub draft: Text = "",                // the answer to the current question, as typed so far
+}
+  // A method that changes the sitting either saves it, or leaves it hidden behind `trouble`.
+  claim every pub method {
+    if @trouble is none {
+      (old @trouble is none and @sitting == old @sitting)
+        or (last storage.save(_, saved) returned _ and saved == @sitting)
+    }
+  }
+
+// Accounts for the time since the last run. The caller has to hold the folder's lock.
+pub fn Runner.resume(folder: Path, machine: Machine, take sitting: Sitting) -> Runner {
+  claim if result.trouble is none {
+    last storage.save(_, saved) returned _ and saved == result.sitting
+  }
+
+  sitting.catch_up(machine.read_clocks(), true)
+  var runner = Runner { folder, machine, sitting }
+  runner.draft = runner.current_answer()
+  runner.save()
+  runner
+}
+
+// Returns the sitting only while the disk has exactly that.
+pub fn Runner.saved(self) -> read Sitting? {
+  claim (result is none) == (@trouble is not none)
+
+  if @trouble is none { @sitting } else { none }
+}
+
+pub fn Runner.is_draft_saved(self) -> Bool {
+  claim if result and @sitting.current() is some(index) {
+    @trouble is none and @sitting.sheet.items[index].answer == @draft
+  }
+
+  @trouble is none and @draft == @current_answer()
+}
+
+fn Runner.current_answer(self) -> Text {
+  index = @sitting.current() else return ""
+  @sitting.sheet.items[index].answer
+}
+
+// Call this before taking each key. Then whatever is in the draft was typed before the section ran
+// out, and before any interruption.
+pub fn Runner.keep_time(edit self) {
+  is_idle = @trouble is none and not @sitting.timer.is_running()
+  if not is_idle and machine.uptime() >= @next_mark { @act(:mark) }
+}
+
+// Saves the draft, the time and the action's result together.
+pub fn Runner.act(edit self, action: Action) {
+  // No marks are made until the disk works again, so that the wait is recorded as an interruption.
+  if @trouble is not none { @save() }
+  if @trouble is not none { return }
+
+  @sitting.write(@draft)
+  before = stage(@sitting)
+  @sitting.catch_up(@machine.read_clocks(), false)
+
+  // A key that was meant for one section mustn't act on the next.
+  if action is :quit or stage(@sitting) == before {
+    match action {
+      :mark => {}
+      :proceed => @sitting.proceed()
+      :move_by(places) => @sitting.move_by(places)
+      :close_section => @sitting.close_section()
+      :quit => @sitting.quit()
+    }
+  }
+
+  @draft = @current_answer()
+  @save()
+}
+
+// Changes whenever time alone has changed what the student is looking at.
+fn stage(sitting: Sitting) -> (Size, Size?, Size) {
+  (sitting.timer.closed.size, sitting.timer.open_section(), sitting.interruptions.size)
+}
+
+fn Runner.save(edit self) {
+  storage.save(@folder, @sitting) catch e {
+    @trouble = "{e}"
+    @next_mark = machine.uptime() + mark_interval
+    return
+  }
+
+  // The interval starts after the save, so that a slow disk still leaves time for typing.
+  @trouble = none
+  @next_mark = machine.uptime() + mark_interval
+  if @sitting.mark is some(mark) and @sitting.timer.time_left() is some(left) {
+    @next_mark = min(@next_mark, mark.reading.uptime + min(left, max_silence))
+  }
+}

@@ -1,0 +1,81 @@
+import system { FakeDisk }
+import tasks
+import unix { FakeProcess, Process }
+import ./samples
+
+fn disk_with_boot_id() -> FakeDisk {
+  var disk = FakeDisk.new()
+  disk.files["/proc/sys/kernel/random/boot_id"] = copy "one\n".bytes
+  disk
+}
+
+with Fs, Disk, FileInfo, FileControl = disk_with_boot_id(), Process = FakeProcess.new()
+
+fn begun() -> Runner {
+  storage.create("desk", Sitting.new(samples.paper_for("bo")))
+  var runner = Runner.resume("desk", Machine.identify(), storage.load("desk"))
+  runner.act(:proceed)
+  runner
+}
+
+fn Runner.work(edit self, time: Duration) {
+  end = Clock.monotonic() + time
+  while Clock.monotonic() < end {
+    _ = tasks.sleep(min(500ms, end - Clock.monotonic()))
+    @keep_time()
+  }
+}
+
+test "a draft is saved with the next mark, and isn't called saved until then" {
+  var runner = begun()
+  runner.draft = "11"
+  runner.work(500ms)
+  expect not runner.is_draft_saved() and storage.load("desk").sheet.items[0].answer == ""
+
+  runner.work(1s)
+  on_disk = storage.load("desk")
+  expect runner.is_draft_saved() and on_disk.sheet.items[0].answer == "11"
+  expect 1000 <= on_disk.timer.used <= 1500 and on_disk.interruptions.is_empty()
+}
+
+test "what's typed just before the section runs out is kept" {
+  var runner = begun()
+  runner.work(599_500ms)
+  runner.draft = "1101"
+  runner.work(500ms)
+  on_disk = storage.load("desk")
+  expect on_disk.timer.phase is :on_break and on_disk.sheet.items[0].answer == "1101"
+}
+
+test "a closed lid is noticed before the next key, and the draft stays with its own question" {
+  var runner = begun()
+  runner.draft = "11"
+  Process.time_asleep += 1m
+  runner.keep_time()
+  runner.act(:proceed)
+  on_disk = storage.load("desk")
+  expect on_disk.interruptions[0].gap.cause is :sleep and on_disk.refunded() == 60_000
+  expect on_disk.sheet.items[0].answer == "11" and on_disk.current() == 3 and runner.draft == ""
+}
+
+test "a key that closes one section can't close the next" {
+  var runner = begun()
+  _ = tasks.sleep(16m)
+  runner.act(:close_section)
+  expect storage.load("desk").timer.open_section() == 1
+}
+
+test "while the disk is full nothing is shown, and afterward the wait is in the account" {
+  var runner = begun()
+  runner.draft = "1101"
+  Fs.free_bytes = 0
+  runner.work(30s)
+  expect runner.saved() is none and not runner.is_draft_saved()
+
+  Fs.free_bytes = 1_000_000
+  runner.work(1s)
+  on_disk = storage.load("desk")
+  expect runner.is_draft_saved() and on_disk.sheet.items[0].answer == "1101"
+  expect on_disk.interruptions.map(each => each.gap.cause) == [:freeze]
+    and on_disk.timer.used >= 30_000
+}
