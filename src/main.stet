@@ -2,10 +2,17 @@
 import cli
 import io
 import printf
+import screen_io { ScreenIo }
 import system
+import terminal
+import unix { Terminal }
+import extra/term_ui as ui
 import ./exam { Exam }
+import ./machine { Machine }
 import ./millis { clock_text }
 import ./report
+import ./runner { Runner }
+import ./screen { Screen }
 import ./sitting { Sitting }
 import ./storage
 
@@ -13,10 +20,10 @@ import ./storage
 data Options { command: Command }
 
 type Command =
-  | check(exam: cli.File)     // check an exam file, and list each student's times
-  // make the folder that a student takes home
-  | report(folder: cli.File)  // print the answers and the interruptions
-  | issue(exam: cli.File, student: Text, folder: cli.File)
+  | check(exam: cli.File)                                   // check an exam file
+  | issue(exam: cli.File, student: Text, folder: cli.File)  // make a student's folder
+  | sit(folder: cli.File)                                   // take the exam, or go on with it
+  | report(folder: cli.File)                                // print answers and interruptions
 
 Options is cli.Cli { command as "COMMAND" }
 
@@ -61,6 +68,47 @@ fn load(folder: Path) -> Sitting {
   }
 }
 
+fn sit(folder: Path) {
+  if not Terminal.is_terminal(:input) or not Terminal.is_terminal(:output) {
+    fail Failure { message: "the exam needs a terminal" }
+  }
+
+  // The kernel releases this however the runner ends, so a crash leaves nothing to clean up.
+  _lock = io.lock("{folder}/", 0s) catch e {
+    if e.reason is :busy { fail Failure { message: "this exam is already running" } }
+    fail Failure { message: "can't open the sitting: {e}" }
+  }
+
+  machine = Machine.identify() catch e { fail Failure { message: "can't identify this boot: {e}" } }
+  sitting = load(folder)
+  var screen = Screen {
+    acknowledged: sitting.interruptions.size,
+    runner: Runner.resume(folder, machine, sitting),
+  }
+
+  (ending, received) = terminal.full_screen(5s, full => with ScreenIo = full.io() {
+    ui.run_without_undo(
+      ui.Options { uses_mouse: false },
+      (edit provider) => with ui.View = edit provider { screen.show() },
+    )
+  }) catch e {
+    fail Failure { message: "can't use the terminal: {e}" }
+  }
+
+  // This takes effect when main returns.
+  if received is some(signal) { Signals.exit_with_signal(signal) }
+
+  // Even a shutdown or a closed window leaves time to save what was typed last.
+  screen.runner.act(if ending is :quit { :quit } else { :mark })
+  if screen.runner.trouble is some(reason) {
+    fail Failure { message: "the latest changes weren't saved: {reason}" }
+  }
+
+  if screen.runner.time_left() is not none {
+    Log.line("Your answers are saved, but the exam isn't over, and its clock is still running.")
+  }
+}
+
 fn print_report(folder: Path) {
   sitting = load(folder)
   io.write_stdout(report.text(sitting)) catch e {
@@ -72,6 +120,7 @@ fn run(command: Command) {
   match command {
     :check(file) => check(file.path())
     :issue(file, student, folder) => issue(file.path(), student, folder.path())
+    :sit(folder) => sit(folder.path())
     :report(folder) => print_report(folder.path())
   }
 }

@@ -46,6 +46,12 @@ pub fn Runner.saved(self) -> read Sitting? {
   if @trouble is none { @sitting } else { none }
 }
 
+// Returns the time that's left now, and not at the last mark, so that a countdown runs evenly.
+pub fn Runner.time_left(self) -> Millis? {
+  since_mark = machine.uptime() - (try @sitting.mark).reading.uptime
+  max((try @sitting.timer.time_left()) - since_mark, 0)
+}
+
 pub fn Runner.is_draft_saved(self) -> Bool {
   claim if result and @sitting.current() is some(index) {
     @trouble is none and @sitting.sheet.items[index].answer == @draft

@@ -1,0 +1,191 @@
+// The student's screen and its keys. It draws only from the sitting as it was last saved.
+import extra/term_ui as ui
+import extra/tui { Event, Style }
+import ./millis { clock_text }
+import ./report
+import ./runner { Runner }
+import ./sitting { Sitting }
+
+const tick = 100ms
+const last_minute = 60_000
+const bold = Style { bold: true }
+const dim = Style { dim: true }
+const alert = Style { color: :red, bold: true }
+
+pub data Screen {
+  runner: Runner,
+  acknowledged: Size,     // how many of the interruptions the student has been told of
+  closing: Size? = none,  // the section that they've been asked about closing
+}
+
+type Page =
+  | trouble  // the sitting can't be saved
+  | cover    // before a section, or after an interruption
+  | question(index: Size)
+  | confirm_close
+  | finished
+
+fn Screen.page(self) -> Page {
+  sitting = @runner.saved() else return :trouble
+  if sitting.timer.phase is :finished { return :finished }
+  index = sitting.current() else return :cover
+  if sitting.interruptions.size > @acknowledged { return :cover }
+  if @closing == sitting.timer.open_section() { :confirm_close } else { :question(index) }
+}
+
+pub fn Screen.show(edit self) {
+  _ = ui.every("tick", tick)
+  @runner.keep_time()
+  ui.intercept_keys(event => @handle(event))
+
+  page = @page()
+  if @runner.saved() is some(sitting) {
+    show_header(sitting, @runner.time_left())
+    match page {
+      :question(index) => show_question(sitting, index)
+      :confirm_close => show_confirmation(sitting)
+      :cover | :finished | :trouble => show_cover(sitting, @acknowledged)
+    }
+  } else {
+    ui.label("NOT SAVED: {@runner.trouble else ""}", style: alert)
+    ui.text("The exam comes back as soon as it can be saved. The clock is still running.")
+    ui.spacer()
+  }
+
+  if page is :question(index) { @show_answer(index) }
+  ui.label(help(page), style: dim)
+}
+
+table help(page: Page) -> Str {
+  :question(_)          => "Tab next  Shift-Tab back  PgUp/PgDn scroll  Ctrl-X close section  Ctrl-Q quit"
+  :cover                => "Ctrl-G go on  Ctrl-Q quit"
+  :confirm_close        => "Ctrl-Y close it  Any other key: go back"
+  :finished or :trouble => "Ctrl-Q quit"
+}
+
+// Returns false for a key that's part of an answer. Steps that can't be undone take control keys,
+// so that a student who is still typing when the page changes can't trigger them.
+fn Screen.handle(edit self, event: Event) -> Bool {
+  match (@page(), event) {
+    (_, :key(:char('q' | 'c'), :ctrl)) => ui.quit()
+    (_, :key(:char('z'), :ctrl)) => {}  // Suspending would only cost the student time.
+    (:cover, :key(:char('g'), :ctrl)) => {
+      if @runner.saved() is some(sitting) { @acknowledged = sitting.interruptions.size }
+      @closing = none
+      @runner.act(:proceed)
+    }
+    (:question(_), :key(:tab, :plain)) => @runner.act(:move_by(1))
+    (:question(_), :key(:tab, :shift)) => @runner.act(:move_by(-1))
+    (:question(_), :key(:char('x'), :ctrl)) => {
+      @closing = @runner.saved()?.timer.open_section()
+      @runner.act(:mark)
+    }
+    (:confirm_close, :key(:char('y'), :ctrl)) => @runner.act(:close_section)
+    (:confirm_close, _) => @closing = none
+    else => return false
+  }
+
+  true
+}
+
+fn show_header(sitting: Sitting, time_left: Size?) {
+  ui.row(gap: 2, () => {
+    ui.label("{sitting.title} ({sitting.student})", style: bold, width: :fill)
+    if time_left is some(left) {
+      what = if sitting.timer.phase is :on_break { "Break" } else { section_name(sitting) }
+      style = if left <= last_minute { alert } else { bold }
+      ui.label("{what}: {clock_text(left.round_up(1000))} left", style: style)
+    }
+  })
+
+  ui.separator()
+}
+
+// Names the section that's open, or the one that comes next.
+fn section_name(sitting: Sitting) -> Text {
+  section = sitting.timer.closed.size
+  "{sitting.section_titles[section]} ({section + 1} of {sitting.section_titles.size})"
+}
+
+fn show_cover(sitting: Sitting, acknowledged: Size) {
+  ui.scroll("cover", () => {
+    ui.text(cover_text(sitting))
+    for interruption in sitting.interruptions[acknowledged..] {
+      ui.label("")
+      ui.label("Your exam was interrupted.", style: bold)
+      ui.text(report.explain(sitting, interruption).join("\n"))
+    }
+  })
+}
+
+fn cover_text(sitting: Sitting) -> Text {
+  timer = sitting.timer
+  match timer.phase {
+    :not_started => instructions(sitting)
+    :in_section => "The clock is running for {section_name(sitting)}. Press Ctrl-G to go on."
+    :on_break =>
+      "{sitting.section_titles[timer.closed.size - 1]} is closed, and its answers are saved.\n"
+        + "{section_name(sitting)} begins when the break runs out, or when you press Ctrl-G."
+    :finished =>
+      "The exam is over, and your answers are saved. Send this folder to your instructor."
+  }
+}
+
+fn instructions(sitting: Sitting) -> Text {
+  var text = ""
+  for section, title in sitting.section_titles {
+    text.add("{section + 1}. {title}: {clock_text(sitting.timer.limits[section])}\n")
+  }
+
+  text + """
+    Breaks between sections: {clock_text(sitting.timer.break_limit)} in all
+
+    Once you begin, the clock doesn't stop, even if you quit.
+    Answers are saved as you type. Press Tab when you've finished one.
+
+    Up to {clock_text(sitting.policy.allowance)} can be refunded for outages.
+    After a refund or a reboot, your finished answers are locked, and the other
+    questions that you've seen are replaced.
+
+    Press Ctrl-G to begin.
+    """
+}
+
+fn show_question(sitting: Sitting, index: Size) {
+  item = sitting.sheet.items[index]
+  place = item.place else panic("a question that's shown has a place")
+  count = sitting.sheet.section(place.section).size
+  points = Int(item.question.points).with_noun("point", "points")
+  ui.label("Question {place.position + 1} of {count}, {points}", style: bold)
+  ui.scroll("question {index}", takes_focus: false, () => {
+    ui.text(item.question.text)
+    if item.status is :locked { ui.panel("Your answer", () => ui.text(item.answer)) }
+  })
+}
+
+fn Screen.show_answer(edit self, index: Size) {
+  is_editable = @runner.saved()?.sheet.items[index].is_editable() else false
+  if not is_editable { return ui.label("Saved, and locked after an interruption") }
+
+  ui.panel("Your answer", () => {
+    _ = ui.text_input("answer {index}", edit @runner.draft, max_rows: 10, submits_on_enter: false)
+  })
+
+  ui.label(
+    if not @runner.is_draft_saved() {
+      "Saving..."
+    } else if @runner.draft.is_blank() {
+      "No answer yet"
+    } else {
+      "Saved"
+    }
+  )
+}
+
+fn show_confirmation(sitting: Sitting) {
+  indexes = sitting.sheet.section(sitting.timer.closed.size)
+  blank = indexes.count(index => sitting.sheet.items[index].answer.is_blank())
+  ui.label("Close {section_name(sitting)}? You can't come back to it.", style: alert)
+  ui.label("Questions with no answer: {blank} of {indexes.size}")
+  ui.spacer()
+}

@@ -1,0 +1,164 @@
+// These tests sit the sample exam, by typing into the real main on a simulated machine.
+import unix
+import extra/tui
+import server/scenarios {
+  HostProcess, becomes_true, move_clock, power_loss, read_file_bytes, remove_file, run_command,
+  start_command, wait, write_file,
+}
+import ./main
+import ./samples
+
+const boot_id = "/proc/sys/kernel/random/boot_id"
+const go_on = "\x07"
+const close_section = "\x18\x19"
+const quit = "\x11"
+
+fn with_sitting(scene: fn()) {
+  exam = samples.exam_json().replace(`"breaks": "5m"`, `"breaks": "20s"`)
+  scenarios.run(
+    main.main,
+    autostart: false,
+    files: [("exam.json", exam), (boot_id, "first")],
+    () => {
+      expect run_command("issue exam.json bo desk").exit_code == 0
+      scene()
+    },
+  )
+}
+
+fn shown(student: HostProcess) -> Text {
+  var pane = tui.Pane.new(80, 24, 0)
+  _ = pane.push(student.terminal_output().bytes)
+  pane.frame(0).text()
+}
+
+// Types the keys, and waits for the screen to show the text.
+fn press(student: HostProcess, keys: Str, expected: Str) {
+  student.type_text(keys)
+  expect becomes_true(2s, () => shown(student).contains(expected))
+}
+
+fn sit(expected: Str) -> HostProcess {
+  student = start_command("sit desk", has_terminal: true)
+  press(student, "", expected)
+  student
+}
+
+fn begin() -> HostProcess {
+  student = sit("Press Ctrl-G to begin")
+  press(student, go_on, "Write 13 in binary.")
+  student
+}
+
+fn report_text() -> Text { run_command("report desk").stdout }
+
+test "a student sits a whole exam" with scenarios {
+  with_sitting(() => {
+    student = begin()
+    press(student, "1101", "Saving...")
+    press(student, "", "Saved")
+    press(student, "\t", "Write 0x2F")
+    press(student, "47\x1b[Z", "1101")
+    press(student, close_section, "Numbers is closed")
+    press(student, go_on, "Why can a power cut")
+    press(student, "It was in the cache.\rNobody synced it." + close_section, "The exam is over")
+    student.type_text(quit)
+    expect student.wait_for_exit(1s) == 0
+
+    text = report_text()
+    expect text.contains("> 1101\n")
+      and text.contains("> 47\n")
+      and text.contains("Interruptions: 0")
+    expect text.contains("> It was in the cache.\n    > Nobody synced it.\n")
+    _ = sit("The exam is over")
+  })
+}
+
+test "a stray key doesn't close a section, or end a break" with scenarios {
+  with_sitting(() => {
+    student = begin()
+    press(student, "\x18", "Questions with no answer: 2 of 2")
+    press(student, "y", "No answer yet")
+    press(student, close_section + "still typing\r\t" + close_section, "Break: 0:19 left")
+    wait(19s)
+    press(student, "", "The clock is running for Systems")
+    expect not report_text().contains("Why can a power cut")
+  })
+}
+
+test "after a power cut the time is refunded and the question is replaced" with scenarios {
+  with_sitting(() => {
+    student = begin()
+    press(student, "1101\t", "Write 0x2F")
+    press(student, "4", "Saved")
+    power_loss()
+
+    // The simulated uptime doesn't start again at a reboot, so only the date is moved on.
+    move_clock(2m)
+    write_file(boot_id, "second")
+
+    resumed = sit("Question 1.2 (hex-1) was replaced")
+    expect shown(resumed).contains("Refunded 1:55") and not shown(resumed).contains("Write")
+    press(resumed, go_on, "Write 0x3C")
+    expect shown(resumed).contains("9:5") and shown(resumed).contains("No answer yet")
+    press(resumed, "\tzzz", "locked after an interruption")
+    wait(2s)
+    expect report_text().contains("> 1101\n") and report_text().contains("> 4\n")
+  })
+}
+
+test "a kill costs the whole time away, even if the date is set back" with scenarios {
+  with_sitting(() => {
+    student = begin()
+    student.signal(:kill)
+    wait(2m)
+    move_clock(-2m)
+    resumed = sit("Refunded 0:00")
+    press(resumed, go_on, "Write 13 in binary.")
+    expect shown(resumed).contains("7:59 left")  // Three waits for the screen took 0.4 s each.
+  })
+}
+
+test "quitting or a signal saves what was just typed" with scenarios {
+  with_sitting(() => {
+    student = begin()
+    press(student, "1101", "Saving...")
+    has_quit = each(true, false)
+    if has_quit {
+      student.type_text(quit)
+    } else {
+      student.signal(each(unix.SignalKind.term, :hup))
+    }
+
+    expect student.wait_for_exit(1s) is not none
+    expect report_text().contains("> 1101\n")
+    _ = sit(if has_quit { "The student quit" } else { "The runner was killed" })
+  })
+}
+
+test "only one of two runners that start together gets the sitting" with scenarios {
+  with_sitting(() => {
+    runners = simulate(only: [], () => {
+      started = [
+        start_command("sit desk", has_terminal: true),
+        start_command("sit desk", has_terminal: true),
+      ]
+      wait(1s)
+      started
+    })
+
+    wait(5s)  // The simulation may have held either of them up.
+    expect runners.count(each => shown(each).contains("Press Ctrl-G")) == 1
+    expect runners.count(each => each.exit_code() == 1 and shown(each).contains("already running"))
+      == 1
+  })
+}
+
+test "sit needs a terminal, and never starts a sitting afresh" with scenarios {
+  with_sitting(() => {
+    expect run_command("sit desk").stderr == "examclock: the exam needs a terminal\n"
+    remove_file("desk/sitting")
+    expect run_command("sit desk", has_terminal: true).exit_code == 1
+    expect read_file_bytes("desk/sitting") is none
+  })
+}
