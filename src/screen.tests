@@ -3,7 +3,7 @@ import unix
 import extra/tui
 import server/scenarios {
   HostProcess, becomes_true, move_clock, power_loss, read_file_bytes, remove_file, run_command,
-  start_command, wait, write_file,
+  set_disk_fault, start_command, wait, write_file,
 }
 import ./main
 import ./samples
@@ -160,5 +160,52 @@ test "sit needs a terminal, and never starts a sitting afresh" with scenarios {
     remove_file("desk/sitting")
     expect run_command("sit desk", has_terminal: true).exit_code == 1
     expect read_file_bytes("desk/sitting") is none
+  })
+}
+
+// Types the keys, and returns whether the text then appears. It may not, if something has failed.
+fn appears(student: HostProcess, keys: Str, text: Str) -> Bool {
+  if student.exit_code() is none { student.type_text(keys) }
+  wait(1500ms)
+  shown(student).contains(text)
+}
+
+test "whatever fails, nothing that the screen has shown is taken back" with scenarios {
+  set_time_limit(120s)
+  with_sitting(() => {
+    student = begin()
+    (was_saved, was_seen, was_closed) = simulate(() => {
+      is_saved = appears(student, "1101", "\nSaved") and shown(student).contains("1101")
+      is_seen = appears(student, "\t", "Write 0x2F")
+      (is_saved, is_seen, appears(student, close_section, "Numbers is closed"))
+    })
+
+    power_loss()
+    write_file(boot_id, "second")
+    _ = sit("Your exam was interrupted")
+
+    text = report_text()
+    if was_saved { expect text.contains("> 1101\n") }
+    if was_closed { expect text.contains("Numbers (closed") }
+    if was_seen {
+      // It was known to be seen, so it's no longer open to the student.
+      expect text.contains("Write 0x2F")
+      expect text.contains("Numbers (closed") or text.contains("(hex-1) was replaced")
+    }
+  })
+}
+
+test "a failing disk hides the exam, and loses nothing once it works again" with scenarios {
+  with_sitting(() => {
+    student = begin()
+    set_disk_fault(each(scenarios.DiskFault.full, :error))
+    press(student, "1101\t", "NOT SAVED")
+    expect not shown(student).contains("Write")
+    wait(10s)
+
+    set_disk_fault(:ok)
+    expect becomes_true(3s, () => shown(student).contains("couldn't save"))
+    power_loss()
+    expect report_text().contains("> 1101\n")
   })
 }
