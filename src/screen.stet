@@ -44,7 +44,8 @@ pub fn Screen.show(edit self) {
     match page {
       :question(index) => show_question(sitting, index)
       :confirm_close => show_confirmation(sitting)
-      :cover | :finished | :trouble => show_cover(sitting, @acknowledged)
+      :cover | :finished => show_cover(sitting, @acknowledged)
+      :trouble => panic("the sitting is saved")
     }
   } else {
     ui.label("NOT SAVED: {@runner.trouble else ""}", style: alert)
@@ -164,21 +165,17 @@ fn show_question(sitting: Sitting, index: Size) {
 }
 
 fn Screen.show_answer(edit self, index: Size) {
-  is_editable = @runner.saved()?.sheet.items[index].is_editable() else false
-  if not is_editable { return ui.label("Saved, and locked after an interruption") }
+  status = @runner.saved()?.sheet.items[index].status else panic("a question's page is saved")
+  if status is :locked { return ui.label("Saved, and locked after an interruption") }
 
   ui.panel("Your answer", () => {
     _ = ui.text_input("answer {index}", edit @runner.draft, max_rows: 10, submits_on_enter: false)
   })
 
+  if not @runner.is_draft_saved() { return ui.label("Saving...") }
+  if @runner.draft.is_blank() { return ui.label("No answer yet") }
   ui.label(
-    if not @runner.is_draft_saved() {
-      "Saving..."
-    } else if @runner.draft.is_blank() {
-      "No answer yet"
-    } else {
-      "Saved"
-    }
+    if status is :answered { "Saved" } else { "Saved as a draft. Press Tab when it's finished." }
   )
 }
 

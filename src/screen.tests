@@ -56,9 +56,10 @@ test "a student sits a whole exam" with scenarios {
   with_sitting(() => {
     student = begin()
     press(student, "1101", "Saving...")
-    press(student, "", "Saved")
+    press(student, "", "Saved as a draft")
     press(student, "\t", "Write 0x2F")
     press(student, "47\x1b[Z", "1101")
+    expect shown(student).contains("Saved") and not shown(student).contains("draft")
     press(student, close_section, "Numbers is closed")
     press(student, go_on, "Why can a power cut")
     press(student, "It was in the cache.\rNobody synced it." + close_section, "The exam is over")
