@@ -27,6 +27,9 @@ type Command =
 
 Options is cli.Cli { command as "COMMAND" }
 
+// Nothing else can write over a sitting or remove it.
+claim never uses files except [files.read, io.lock, storage.create, storage.save]
+
 data Failure { message: Text }
 
 fn read_exam(path: Path) -> Exam {

@@ -41,7 +41,11 @@ pub fn Runner.resume(folder: Path, machine: Machine, take sitting: Sitting) -> R
 
 // Returns the sitting only while the disk has exactly that.
 pub fn Runner.saved(self) -> read Sitting? {
-  claim (result is none) == (@trouble is not none)
+  claim if result is some(shown) {
+    @trouble is none and shown == @sitting
+  } else {
+    @trouble is not none
+  }
 
   if @trouble is none { @sitting } else { none }
 }

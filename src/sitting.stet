@@ -83,6 +83,13 @@ pub fn Sitting.refunded(self) -> Millis {
 // Returns the index of the question that the student is on, unless it has been replaced or its
 // section has closed.
 pub fn Sitting.current(self) -> Size? {
+  // A question can't be on the screen without being recorded as seen.
+  claim if result is some(shown) {
+    @sheet.items[shown].is_seen()
+      and @timer.phase is :in_section
+      and @sheet.items[shown].place?.section == @timer.closed.size
+  }
+
   index = try @cursor
   if @sheet.items[index].is_in(try @timer.open_section()) { index } else { none }
 }

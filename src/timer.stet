@@ -71,7 +71,7 @@ pub fn Timer.charge(edit self, time: Millis) {
     @charged() == (old self).charged() + time
   }
 
-  claim @charged() <= (old self).charged() + time
+  claim (old self).charged() <= @charged() <= (old self).charged() + time
 
   var rest = time
   while @time_left() is some(left) {
