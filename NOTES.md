@@ -6,6 +6,8 @@
   puts an older copy of it back. That takes a server, or an account that the student doesn't have.
 - **What if the spares run out?** Then the student keeps the questions and gets no refund. The other
   choice was to take unanswered questions away, which would cost an honest student their points.
+  So with no spares left, a student who sets the date back a little while the computer is off does
+  gain time.
 - **How long was the computer off?** Only its date can say, and the student can set that. So seen
   questions are replaced after every reboot, refund or not, while the spares last. A date that's
   wrongly ahead is charged, and can close sections for good. The report says which lengths rest on
@@ -18,6 +20,28 @@
 2. A section that has closed never reopens, and its answers never change.
 3. However often the runner is killed, the refunds never add up to more than the exam's allowance.
 4. A replacement question has the same topic and points, and I have never seen it.
-5. Nobody buys thinking time: all time is charged or refunded, and after a refund no question that
-   was seen before it can be answered.
+5. Nobody buys thinking time: all the time that the clocks show is charged or refunded, and after a
+   refund no question that was seen before it can be answered.
 6. The instructor is told of every interruption.
+
+## Other rules
+- The exam starts at the student's Ctrl-G. It has no opening or closing date.
+- Breaks come only between sections, so that no open question can be thought over in one. When the
+  breaks are used up, the next section starts by itself.
+- A section can be closed early. Its unused time is lost, and its drafts count as answers.
+- Editing a finished answer makes it a draft again, until the student moves on.
+- Spares are used in the file's order. A question that was never shown isn't replaced.
+- The clock runs while the notice of an interruption is on the screen.
+- If a section would run out even with a refund, its questions aren't replaced, and the refund goes
+  to what follows. If the whole exam would, there's no refund.
+- A date that's more than 5 s too early for the uptime after a reboot counts as set back. The uptime
+  is charged, nothing is refunded, and seen questions are taken away even if they have no spare.
+- A folder can be carried to another computer. That counts as a reboot, measured by the date alone.
+- While a save is failing, the exam is hidden, the clock runs and the save is tried every second.
+- Ctrl-Z does nothing. SIGTERM or a closed terminal saves what was typed, and counts as a kill, or
+  as a reboot if one follows.
+- `issue` never overwrites a sitting, and `sit` never creates one. A damaged one is refused.
+- A folder holds nothing about other students. Its report leaves out questions that weren't shown,
+  since the student can run it too. The report's dates are in UTC.
+- An exam file is refused for an unknown field, a repeated id or question text, an empty section, or
+  a time of over a year. `extra_percent` is at most 65,535.
