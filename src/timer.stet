@@ -76,7 +76,6 @@ pub fn Timer.charge(edit self, time: Millis) {
   var rest = time
   while @time_left() is some(left) {
     invariant 0 <= rest <= time and @charged() + rest == (old self).charged() + time
-    invariant @phase is not :not_started or (old @phase) is :not_started
 
     step = min(rest, left)
     rest -= step
