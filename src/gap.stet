@@ -37,6 +37,40 @@ pub data Gap {
   outage: Millis,  // the part of the length in which the student can't have been working
 } where outage <= length
 
+// The claims below spell out the numbers that README.md gives, so that they check the constants
+// too.
+
+// Whether the uptime alone says how long it has been.
+pub spec fn is_measured(last: Reading, now: Reading) -> Bool {
+  last.boot == now.boot and last.uptime <= now.uptime
+}
+
+// The time that the clocks show to have passed. After a reboot, it's at least the new uptime.
+pub spec fn elapsed(last: Reading, now: Reading) -> Int {
+  if is_measured(last, now) { return now.uptime - last.uptime }
+  by_date = max((now.date - last.date).ms(), 0)
+  if last.boot != now.boot and last.machine == now.machine {
+    max(by_date, now.uptime)
+  } else {
+    by_date
+  }
+}
+
+// Whether a clock has been caught going backward.
+pub spec fn is_set_back(last: Reading, now: Reading) -> Bool {
+  if last.boot == now.boot { return now.uptime < last.uptime }
+  (now.date - last.date).ms() + 5000 < if last.machine == now.machine { now.uptime } else { 0 }
+}
+
+pub spec fn time_asleep(last: Reading, now: Reading) -> Int {
+  elapsed(last, now) - (now.awake - last.awake)
+}
+
+// Whether a runner that kept running was neither asleep nor frozen.
+pub spec fn is_steady(last: Reading, now: Reading) -> Bool {
+  is_measured(last, now) and elapsed(last, now) <= 5000 and time_asleep(last, now) < 1000
+}
+
 pub fn between(last: Reading, now: Reading, fate: Fate) -> Gap {
   // Setting the date changes nothing within one boot.
   claim if last.boot == now.boot and last.uptime <= now.uptime {
@@ -47,6 +81,26 @@ pub fn between(last: Reading, now: Reading, fate: Fate) -> Gap {
 
   // Nor can it hide the time since a reboot.
   claim if last.boot != now.boot and last.machine == now.machine { result.length >= now.uptime }
+
+  claim result.from == last.date and result.to == now.date and result.length == elapsed(last, now)
+  claim (result.evidence is :lower_bound) == is_set_back(last, now)
+  claim result.is_interruption() == (fate is not :still_running or not is_steady(last, now))
+
+  claim match result.cause {
+    :reboot => fate is :died and last.boot != now.boot
+    :kill => fate is :died and last.boot == now.boot
+    :sleep => fate is :still_running and time_asleep(last, now) >= 1000
+    :freeze => fate is :still_running and time_asleep(last, now) < 1000
+    :quit => fate is :quit
+  }
+
+  // Only time that was certainly lost counts as an outage.
+  claim result.outage
+    == if result.cause is :sleep {
+      min(time_asleep(last, now), result.length)
+    } else {
+      max(result.length - 5000, 0)
+    }
 
   (length, evidence) = bound_length(last, now)
 

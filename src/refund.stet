@@ -30,6 +30,17 @@ pub fn allowed(policy: Policy, gap: Gap, allowance_left: Millis) -> Refund {
   // Nobody comes back from an outage with more time than they had before it.
   claim result.time <= gap.length and result.time <= allowance_left
 
+  // The reason that the student and the instructor are given is true.
+  claim match result.verdict {
+    :granted => 0 < result.time and result.time == gap.outage
+    :capped => result.time < gap.outage and result.time == min(policy.max_each, allowance_left)
+    :not_covered => not policy.causes.has(gap.cause)
+    :too_short => gap.outage < max(policy.min_length, 1)
+    :allowance_spent => allowance_left == 0
+    :unverifiable => gap.evidence is :lower_bound
+    :no_spares | :too_late => false  // Only the sitting can tell these.
+  }
+
   if gap.evidence is :lower_bound { return Refund { verdict: :unverifiable } }
   if not policy.causes.has(gap.cause) { return Refund { verdict: :not_covered } }
   if gap.outage < policy.min_length or gap.outage == 0 { return Refund { verdict: :too_short } }
