@@ -22,9 +22,18 @@ pub type Timer {
   // A closed section never reopens.
   claim every method { @closed.size >= old @closed.size }
 
+  claim every method { @limits == old @limits and @break_limit == old @break_limit }
+
 pub Timer is Bytes
 
 pub spec fn Timer.charged(self) -> Int { @closed.sum() + @used + @break_used }
+
+// How long a running exam would last if the student did nothing more. What's left of the breaks
+// counts only while there's a break to come.
+pub spec fn Timer.time_to_end(self) -> Int {
+  has_break = @phase is :on_break or @closed.size + 1 < @limits.size
+  @limits[@closed.size..].sum() - @used + if has_break { @break_limit - @break_used } else { 0 }
+}
 
 pub fn Timer.new(limits: [Millis], break_limit: Millis) -> Timer {
   require not limits.is_empty()
@@ -73,9 +82,27 @@ pub fn Timer.charge(edit self, time: Millis) {
 
   claim (old self).charged() <= @charged() <= (old self).charged() + time
 
+  // The exam ends when its time is used up, and no sooner. So does a section.
+  claim if (old self).is_running() {
+    (@phase is :finished) == (time >= (old self).time_to_end())
+      and @charged() == (old self).charged() + min(time, (old self).time_to_end())
+  }
+
+  claim if old @phase is :in_section {
+    (@closed.size > old @closed.size) == (old @used + time >= @limits[old @closed.size])
+  }
+
   var rest = time
   while @time_left() is some(left) {
     invariant 0 <= rest <= time and @charged() + rest == (old self).charged() + time
+    invariant @time_to_end() - rest == (old self).time_to_end() - time
+    invariant if old @phase is :in_section {
+      if @closed.size == old @closed.size {
+        @phase is :in_section and @used + rest == old @used + time
+      } else {
+        old @used + time >= @limits[old @closed.size]
+      }
+    }
 
     step = min(rest, left)
     rest -= step
