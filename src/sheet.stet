@@ -66,6 +66,46 @@ pub spec fn same_answers(before: [Item], after: [Item]) -> Bool {
     and every index in 0..before.size { after[index].answer == before[index].answer }
 }
 
+// Whether the item is a spare that's still in the pool, and could stand in for the question.
+pub spec fn is_spare_for(item: Item, question: Question) -> Bool {
+  item.place is none
+    and item.question.topic == question.topic
+    and item.question.points == question.points
+}
+
+// Whether the item would need one of the question's spares, if what's exposed were taken away.
+pub spec fn needs_spare_for(item: Item, question: Question, first_section: Size) -> Bool {
+  item.status is :open
+    and item.is_exposed(first_section)
+    and item.question.topic == question.topic
+    and item.question.points == question.points
+}
+
+pub spec fn spares_over(items: [Item], question: Question, first_section: Size) -> Int {
+  items.count(item => is_spare_for(item, question))
+    - items.count(item => needs_spare_for(item, question, first_section))
+}
+
+// Whether each unfinished question that was seen, from this section on, can have a spare of its
+// own.
+pub spec fn has_enough_spares(items: [Item], first_section: Size) -> Bool {
+  every item in items { spares_over(items, item.question, first_section) >= 0 }
+}
+
+// When the exposed questions are taken away, a finished answer is locked, and any other question is
+// replaced unless no spare that fits it is left in `items`. The rest are left alone.
+pub spec fn is_retired_fairly(
+  before: Item,
+  after: Item,
+  items: [Item],
+  first_section: Size,
+) -> Bool {
+  if not before.is_exposed(first_section) { return after.status == before.status }
+  if before.status is :answered { return after.status is :locked }
+  after.status is :replaced(_)
+    or (after.status is :locked and every item in items { not is_spare_for(item, before.question) })
+}
+
 pub fn Sheet.new(paper: Paper) -> Sheet {
   var items = List<Item>()
   for section, listed in paper.sections {
@@ -133,8 +173,39 @@ pub fn Sheet.retire_exposed(edit self, first_section: Size) -> Bool {
   claim same_answers(old @items, @items)
   claim every item in @items { not item.is_exposed(first_section) }
 
+  claim every index, item in old @items {
+    is_retired_fairly(item, @items[index], @items, first_section)
+  }
+
+  claim result == has_enough_spares(old @items, first_section)
+  claim result == every index, item in old @items {
+    not (item.status is :open and @items[index].status is :locked)
+  }
+
   var had_spares = true
   for index in 0..@items.size {
+    invariant follows(old @items, @items)
+    invariant every done in 0..index {
+      is_retired_fairly((old @items)[done], @items[done], @items, first_section)
+    }
+
+    invariant every later in index..@items.size {
+      @items[later].status == (old @items)[later].status
+    }
+
+    invariant had_spares == every done in 0..index {
+      not ((old @items)[done].status is :open and @items[done].status is :locked)
+    }
+
+    invariant if had_spares {
+      every question: Question {
+        spares_over(@items, question, first_section)
+          == spares_over(old @items, question, first_section)
+      }
+    } else {
+      not has_enough_spares(old @items, first_section)
+    }
+
     if not @items[index].is_exposed(first_section) { continue }
     if @items[index].status is :open and not @replace(index) { had_spares = false }
     if @items[index].is_editable() { @items[index].status = :locked }
