@@ -1,7 +1,7 @@
 // One student's sitting of an exam. It's a single value, so that the answers and the time used are
 // always saved together.
 import bytes { Bytes }
-import ./gap { Fate, Gap, Reading }
+import ./gap { Fate, Gap, Reading, elapsed, is_steady }
 import ./millis { Millis }
 import ./paper { Paper, Policy }
 import ./refund { Refund }
@@ -56,6 +56,19 @@ pub type Sitting {
   claim every method {
     @interruptions.size >= old @interruptions.size
       and every index, earlier in old @interruptions { @interruptions[index] == earlier }
+  }
+
+  // Only catching up with the clocks touches the account of time, and it gives none back.
+  claim every method {
+    @timer.charged() >= (old @timer).charged()
+      and @timer.limits == old @timer.limits
+      and @timer.break_limit == old @timer.break_limit
+  }
+
+  claim every method except [catch_up, settle] {
+    @timer.charged() == (old @timer).charged()
+      and @mark?.reading == (old @mark)?.reading
+      and @interruptions == old @interruptions
   }
 
   // Only the student's own typing changes an answer.
@@ -146,6 +159,14 @@ pub fn Sitting.quit(edit self) {
   if edit @mark is some(mark) { mark.has_quit = true }
 }
 
+spec fn fate_after(last: Mark, is_restart: Bool) -> Fate {
+  match (is_restart, last.has_quit) {
+    (false, _) => :still_running
+    (true, false) => :died
+    (true, true) => :quit
+  }
+}
+
 // Accounts for all the time since the last mark, and makes a new one. A finished sitting keeps the
 // mark at which it was found to be over.
 pub fn Sitting.catch_up(edit self, now: Reading, is_restart: Bool) {
@@ -157,6 +178,20 @@ pub fn Sitting.catch_up(edit self, now: Reading, is_restart: Bool) {
     }
   }
 
+  // So is all that the clocks show across a reboot, up to the end of the exam, and nothing more.
+  claim if (old @timer).is_running() and old @mark is some(last) {
+    @timer.charged() - (old @timer).charged() == min(
+      elapsed(last.reading, now) - (@refunded() - (old self).refunded()),
+      (old @timer).time_to_end(),
+    )
+  }
+
+  // The next gap begins where this one ends.
+  claim if old @timer.phase is not :finished { @mark == Mark { reading: now } }
+
+  // The exam doesn't start, or start again, by itself.
+  claim if not (old @timer).is_running() { self == Sitting { ..old self, mark: @mark } }
+
   // After a refund, no question that was seen can be answered.
   claim if @refunded() > (old self).refunded() {
     every item in @sheet.items { not item.is_exposed(@timer.closed.size) }
@@ -165,6 +200,19 @@ pub fn Sitting.catch_up(edit self, now: Reading, is_restart: Bool) {
   // Every restart is in the account.
   claim if is_restart and (old @timer).is_running() {
     @interruptions.size == old @interruptions.size + 1
+  }
+
+  // So is every sleep and freeze, each with its own gap and place, and nothing else is.
+  claim if (old @timer).is_running() and old @mark is some(last) {
+    if not is_restart and is_steady(last.reading, now) {
+      @interruptions == old @interruptions
+    } else {
+      @interruptions.size == old @interruptions.size + 1
+        and @interruptions.last() is some(added)
+        and added.gap == gap.between(last.reading, now, fate_after(last, is_restart))
+        and added.section == old @timer.closed.size
+        and added.was_on_break == (old @timer.phase is :on_break)
+    }
   }
 
   if @timer.phase is :finished { return }
