@@ -120,8 +120,20 @@ pub fn Sheet.new(paper: Paper) -> Sheet {
 
 // Returns the indexes of the questions that now make up a section, in order.
 pub fn Sheet.section(self, section: Size) -> List<Size> {
+  claim every index in result { index < @items.size and @items[index].is_in(section) }
+  claim every index, item in @items {
+    if item.is_in(section) { result.has(index) }
+  }
+
   var found = List<(Size, Size)>()
   for index, item in @items {
+    invariant every pair in found { pair.1 < @items.size and @items[pair.1].is_in(section) }
+    invariant every done in 0..index {
+      if @items[done].is_in(section) {
+        any pair in found { pair.1 == done }
+      }
+    }
+
     if item.is_in(section) and item.place is some(place) { found.push((place.position, index)) }
   }
 

@@ -5,7 +5,7 @@ import ./gap { Fate, Gap, Reading, elapsed, is_steady }
 import ./millis { Millis }
 import ./paper { Paper, Policy }
 import ./refund { Refund }
-import ./sheet { Item, Sheet, follows, same_answers }
+import ./sheet { Item, Sheet, follows, has_enough_spares, same_answers }
 import ./timer { Timer }
 
 // The last moment that the timer has accounted for.
@@ -37,6 +37,14 @@ pub type Sitting {
   claim @section_titles.size == @timer.limits.size
   claim if @cursor is some(index) {
     index < @sheet.items.size and @sheet.items[index].status is not :unseen
+  }
+
+  // No question is seen before its section opens, so none can be thought over in a break.
+  claim every item in @sheet.items {
+    if item.status is not :unseen and item.place is some(place) {
+      place.section < @timer.closed.size
+        or (place.section == @timer.closed.size and @timer.phase is :in_section)
+    }
   }
 
   claim every method {
@@ -167,6 +175,24 @@ spec fn fate_after(last: Mark, is_restart: Bool) -> Fate {
   }
 }
 
+// Whether the open section would still be open after this much time, with more unfinished questions
+// seen than there are spares for.
+spec fn Sitting.lacks_spares(self, time: Int) -> Bool {
+  @timer.phase is :in_section
+    and @timer.used + time < @timer.limits[@timer.closed.size]
+    and not has_enough_spares(@sheet.items, @timer.closed.size)
+}
+
+// A gap gets exactly what the policy allows, unless the exam would end anyway or spares are
+// lacking.
+spec fn Sitting.owes(self, missed: Gap, given: Refund) -> Bool {
+  due = refund.allowed(@policy, missed, @policy.allowance - @refunded())
+  rest = missed.length - due.time
+  if due.time > 0 and rest >= @timer.time_to_end() { return given == Refund { verdict: :too_late } }
+  if due.time > 0 and @lacks_spares(rest) { return given == Refund { verdict: :no_spares } }
+  given == due
+}
+
 // Accounts for all the time since the last mark, and makes a new one. A finished sitting keeps the
 // mark at which it was found to be over.
 pub fn Sitting.catch_up(edit self, now: Reading, is_restart: Bool) {
@@ -213,6 +239,11 @@ pub fn Sitting.catch_up(edit self, now: Reading, is_restart: Bool) {
         and added.section == old @timer.closed.size
         and added.was_on_break == (old @timer.phase is :on_break)
     }
+  }
+
+  // The refund that's due is given, and is recorded with its reason.
+  claim every added in @interruptions[old @interruptions.size..] {
+    (old self).owes(added.gap, added.refund)
   }
 
   if @timer.phase is :finished { return }
