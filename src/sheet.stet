@@ -143,6 +143,10 @@ pub fn Sheet.section(self, section: Size) -> List<Size> {
 // Returns the indexes of the items whose status isn't what it was.
 pub fn Sheet.changed_since(self, earlier: Sheet) -> List<Size> {
   require @items.size == earlier.items.size
+  claim every index in result { index < @items.size }
+  claim every index, item in @items {
+    result.has(index) == (item.status != earlier.items[index].status)
+  }
 
   var changed = List<Size>()
   for index, item in @items {
@@ -185,6 +189,14 @@ pub fn Sheet.retire_exposed(edit self, first_section: Size) -> Bool {
   claim same_answers(old @items, @items)
   claim every item in @items { not item.is_exposed(first_section) }
 
+  // A replacement isn't seen until it's shown.
+  claim every index, item in @items {
+    if item.is_seen() {
+      (old @items)[index].is_seen() and item.place == (old @items)[index].place
+    }
+  }
+
+  claim if every item in old @items { not item.is_exposed(first_section) } { self == old self }
   claim every index, item in old @items {
     is_retired_fairly(item, @items[index], @items, first_section)
   }

@@ -1,11 +1,11 @@
 // One student's sitting of an exam. It's a single value, so that the answers and the time used are
 // always saved together.
 import bytes { Bytes }
-import ./gap { Fate, Gap, Reading, elapsed, is_steady }
+import ./gap { Fate, Gap, Reading, elapsed, is_measured, is_set_back, is_steady }
 import ./millis { Millis }
 import ./paper { Paper, Policy }
 import ./refund { Refund }
-import ./sheet { Item, Sheet, follows, has_enough_spares, same_answers }
+import ./sheet { Item, Sheet, follows, has_enough_spares, is_retired_fairly, same_answers }
 import ./timer { Timer }
 
 // The last moment that the timer has accounted for.
@@ -77,6 +77,13 @@ pub type Sitting {
     @timer.charged() == (old @timer).charged()
       and @mark?.reading == (old @mark)?.reading
       and @interruptions == old @interruptions
+  }
+
+  // Nor does anything else lock or replace a question.
+  claim every method except [catch_up, settle] {
+    every index, item in @sheet.items {
+      if item.status is :locked | :replaced(_) { item == (old @sheet.items)[index] }
+    }
   }
 
   // Only the student's own typing changes an answer.
@@ -193,6 +200,15 @@ spec fn Sitting.owes(self, missed: Gap, given: Refund) -> Bool {
   given == due
 }
 
+// Whether any question that was seen can still be answered, now or later.
+spec fn Sitting.has_seen_question_in_play(self) -> Bool {
+  any item in @sheet.items {
+    item.status is :open | :answered
+      and item.place is some(place)
+      and place.section >= @timer.closed.size
+  }
+}
+
 // Accounts for all the time since the last mark, and makes a new one. A finished sitting keeps the
 // mark at which it was found to be over.
 pub fn Sitting.catch_up(edit self, now: Reading, is_restart: Bool) {
@@ -219,8 +235,37 @@ pub fn Sitting.catch_up(edit self, now: Reading, is_restart: Bool) {
   claim if not (old @timer).is_running() { self == Sitting { ..old self, mark: @mark } }
 
   // After a refund, no question that was seen can be answered.
-  claim if @refunded() > (old self).refunded() {
-    every item in @sheet.items { not item.is_exposed(@timer.closed.size) }
+  claim if @refunded() > (old self).refunded() { not @has_seen_question_in_play() }
+
+  // Nor after a reboot with no refund, unless the spares are too few and the date is plausible.
+  claim if old @mark is some(last) and not is_measured(last.reading, now) {
+    if is_set_back(last.reading, now)
+        or has_enough_spares(old @sheet.items, old @timer.closed.size) {
+      not @has_seen_question_in_play()
+    }
+  }
+
+  // Questions are taken away for no other reason, and not from a section that has run out.
+  claim if old @mark is some(last) and @sheet != old @sheet {
+    @timer.closed.size == old @timer.closed.size
+      and (@refunded() > (old self).refunded() or not is_measured(last.reading, now))
+      and every index, item in old @sheet.items {
+        is_retired_fairly(item, @sheet.items[index], @sheet.items, @timer.closed.size)
+      }
+  }
+
+  // An unfinished question is locked only if a clock was set back.
+  claim every index, item in old @sheet.items {
+    if item.status is :open and @sheet.items[index].status is :locked {
+      old @mark is some(last) and is_set_back(last.reading, now)
+    }
+  }
+
+  // The account names exactly the questions that were taken away.
+  claim every added in @interruptions[old @interruptions.size..] {
+    every index, item in @sheet.items {
+      added.retired.has(index) == (item.status != (old @sheet.items)[index].status)
+    }
   }
 
   // Every restart is in the account.
@@ -260,6 +305,16 @@ pub fn Sitting.catch_up(edit self, now: Reading, is_restart: Bool) {
 // Charges what isn't refunded of a gap. The student may have spent it thinking, so the questions
 // that they had seen stay open only if the whole of it is charged.
 fn Sitting.settle(edit self, missed: Gap) {
+  require @timer.is_running()
+  claim @interruptions.last() is some(added) and (old self).owes(missed, added.refund)
+  claim if @sheet != old @sheet {
+    @timer.closed.size == old @timer.closed.size
+      and (@refunded() > (old self).refunded() or missed.evidence is not :measured)
+      and every index, item in old @sheet.items {
+        is_retired_fairly(item, @sheet.items[index], @sheet.items, @timer.closed.size)
+      }
+  }
+
   var granted = refund.allowed(@policy, missed, @policy.allowance - @refunded())
 
   // Try the refund on copies, to see whether it helps and whether the spares are enough.
@@ -287,6 +342,12 @@ fn Sitting.settle(edit self, missed: Gap) {
   })
 
   @timer.charge(missed.length - granted.time)
+
+  prove if old @timer.phase is :in_section and @timer.closed.size == old @timer.closed.size {
+    @timer.phase is :in_section
+  }
+
+  prove @timer.closed.size >= old @timer.closed.size
 }
 
 // A date can hide part of a gap, so it's trusted only when the spares have run out.
