@@ -2,7 +2,7 @@
 import json { Json }
 import time
 import ./millis { Millis }
-import ./paper { Cause, NonBlank, Paper, Policy, Question, Section }
+import ./paper { Cause, NonBlank, Paper, Policy, Question, Section, all_differ }
 
 // This keeps the arithmetic on times in range, whatever the extension.
 const max_length = 24h * 365
@@ -44,33 +44,54 @@ pub data BadExam { reason: Text }
 
 // An unknown field is refused, since a misspelled one could cost a student their extension.
 pub fn Exam.parse(source: [u8]) -> Exam {
+  claim if succeeds { all_differ(result.all_questions()) }
+
   exam = json.decode_strict<Exam>(source) catch e { fail BadExam { reason: "{e}" } }
   if exam.find_problem() is some(reason) { fail BadExam { reason } }
   exam
 }
 
 fn Exam.find_problem(self) -> Text? {
+  claim if result is none { all_differ(@all_questions()) }
+
   if @sections.is_empty() { return "there are no sections" }
   for section in @sections {
     if section.questions.is_empty() { return "section {section.title} has no questions" }
     if to_millis(section.time) == 0 { return "section {section.title} has no time" }
   }
 
-  // A spare that repeats another question would be one that the student has seen.
+  find_repeat(@questions() + @spares)
+}
+
+// A spare that repeats another question would be one that the student has seen.
+fn find_repeat(questions: [Question]) -> Text? {
+  claim if result is none { all_differ(questions) }
+
   var ids = Set<Text>(), ids_by_wording = Map<Text, Text>()
-  for question in @questions() + @spares {
+  for index, question in questions {
+    invariant all_differ(questions[..index])
+    invariant every earlier in questions[..index] {
+      ids.has(earlier.id) and ids_by_wording.has(wording(earlier.text))
+    }
+
     if ids.has(question.id) { return "two questions have the id {question.id}" }
     ids.add(question.id)
 
-    wording = question.text.words().list().join(" ")
-    if ids_by_wording.get(wording) is some(earlier) {
+    words = wording(question.text)
+    if ids_by_wording.get(words) is some(earlier) {
       return "questions {earlier} and {question.id} have the same text"
     }
 
-    ids_by_wording[wording] = question.id
+    ids_by_wording[words] = question.id
   }
 
   none
+}
+
+fn wording(text: Str) -> Text { text.words().list().join(" ") }
+
+pub spec fn Exam.all_questions(self) -> [Question] {
+  @sections.flat_map(section => section.questions) + @spares
 }
 
 fn Exam.questions(self) -> List<Question> { @sections.flat_map(section => copy section.questions) }
@@ -79,12 +100,19 @@ pub fn Exam.student_names(self) -> List<Text> { @students.keys() }
 
 // Returns none for a student who isn't listed. A paper says nothing of other students' extensions.
 pub fn Exam.paper_for(self, student: Str) -> Paper? {
+  claim if result is some(issued) { issued.all_questions() == @all_questions() }
+
   extension = try @students.get(student)
   sections = @sections.map(section => Section {
     title: section.title,
     time: (to_millis(section.time) * (100 + Int(extension.extra_percent))).ceil_div(100),
     questions: section.questions,
   })
+
+  prove every count in 0..=sections.size {
+    sections[..count].flat_map(section => section.questions)
+      == @sections[..count].flat_map(section => section.questions)
+  }
 
   Paper {
     title: @title,

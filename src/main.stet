@@ -10,6 +10,7 @@ import extra/term_ui as ui
 import ./exam { Exam }
 import ./machine { Machine }
 import ./millis { clock_text }
+import ./paper { all_differ }
 import ./report
 import ./runner { Runner }
 import ./screen { Screen }
@@ -29,6 +30,10 @@ Options is cli.Cli { command as "COMMAND" }
 
 // Nothing else can write over a sitting or remove it.
 claim never uses files except [files.read, io.lock, storage.create, storage.save]
+
+// No sitting is issued with a question in it twice, so a spare can't be one that was seen
+// elsewhere.
+claim before storage.create(_, issued) { all_differ(issued.sheet.questions()) }
 
 data Failure { message: Text }
 

@@ -11,6 +11,16 @@ pub fn Question.can_replace(self, other: Question) -> Bool {
   @topic == other.topic and @points == other.points
 }
 
+// Whether no two of the questions share an id or a text.
+pub spec fn all_differ(questions: [Question]) -> Bool {
+  every later in 0..questions.size {
+    every earlier in 0..later {
+      questions[earlier].id != questions[later].id
+        and questions[earlier].text != questions[later].text
+    }
+  }
+}
+
 pub data Section { title: Text, time: Millis, questions: List<Question> }
 
 // Why the runner stopped marking time, as far as the operating system can tell.
@@ -32,3 +42,7 @@ pub data Paper {
   breaks: Millis,  // shared among all the breaks between sections
   policy: Policy,
 } where not sections.is_empty()
+
+pub spec fn Paper.all_questions(self) -> [Question] {
+  @sections.flat_map(section => section.questions) + @spares
+}

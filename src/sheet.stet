@@ -66,6 +66,14 @@ pub spec fn same_answers(before: [Item], after: [Item]) -> Bool {
     and every index in 0..before.size { after[index].answer == before[index].answer }
 }
 
+// Whether none of the items that have been seen has the question's id or its text.
+pub spec fn is_new_to(items: [Item], question: Question) -> Bool {
+  every item in items {
+    item.status is :unseen
+      or (item.question.id != question.id and item.question.text != question.text)
+  }
+}
+
 // Whether the item is a spare that's still in the pool, and could stand in for the question.
 pub spec fn is_spare_for(item: Item, question: Question) -> Bool {
   item.place is none
@@ -106,10 +114,20 @@ pub spec fn is_retired_fairly(
     or (after.status is :locked and every item in items { not is_spare_for(item, before.question) })
 }
 
+pub spec fn Sheet.questions(self) -> [Question] { @items.map(item => item.question) }
+
 pub fn Sheet.new(paper: Paper) -> Sheet {
+  claim result.questions() == paper.all_questions()
+
   var items = List<Item>()
   for section, listed in paper.sections {
+    invariant items.map(item => item.question)
+      == paper.sections[..section].flat_map(each => each.questions)
+
     for position, question in listed.questions {
+      invariant items.map(item => item.question)
+        == paper.sections[..section].flat_map(each => each.questions) + listed.questions[..position]
+
       items.push(Item { question, place: Place { section, position } })
     }
   }

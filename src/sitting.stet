@@ -3,9 +3,11 @@
 import bytes { Bytes }
 import ./gap { Fate, Gap, Reading, elapsed, is_measured, is_set_back, is_steady }
 import ./millis { Millis }
-import ./paper { Paper, Policy }
+import ./paper { Paper, Policy, all_differ }
 import ./refund { Refund }
-import ./sheet { Item, Sheet, follows, has_enough_spares, is_retired_fairly, same_answers }
+import ./sheet {
+  Item, Sheet, follows, has_enough_spares, is_new_to, is_retired_fairly, same_answers,
+}
 import ./timer { Timer }
 
 // The last moment that the timer has accounted for.
@@ -51,6 +53,18 @@ pub type Sitting {
     follows(old @sheet.items, @sheet.items) and @policy == old @policy
   }
 
+  // A replacement has neither the id nor the text of any question that had been seen. main.stet
+  // claims that the questions all differ when they're issued, and they never change.
+  claim every method {
+    if all_differ((old @sheet).questions()) {
+      every index, item in @sheet.items {
+        if item.status is :replaced(by) and (old @sheet.items)[index].status is not :replaced(_) {
+          is_new_to(old @sheet.items, @sheet.items[by].question)
+        }
+      }
+    }
+  }
+
   // A closed section never reopens, and its answers never change.
   claim every method {
     @timer.closed.size >= old @timer.closed.size and every index, item in old @sheet.items {
@@ -92,6 +106,8 @@ pub type Sitting {
 pub Sitting is Bytes { is_saved = true }
 
 pub fn Sitting.new(paper: Paper) -> Sitting {
+  claim result.sheet.questions() == paper.all_questions()
+
   Sitting {
     title: paper.title,
     student: paper.student,
@@ -342,12 +358,6 @@ fn Sitting.settle(edit self, missed: Gap) {
   })
 
   @timer.charge(missed.length - granted.time)
-
-  prove if old @timer.phase is :in_section and @timer.closed.size == old @timer.closed.size {
-    @timer.phase is :in_section
-  }
-
-  prove @timer.closed.size >= old @timer.closed.size
 }
 
 // A date can hide part of a gap, so it's trusted only when the spares have run out.

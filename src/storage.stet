@@ -24,6 +24,9 @@ fn decode(contents: [u8]) -> Sitting? {
   bytes.try_decode<Sitting>(rest[4..])
 }
 
+// What's read back is exactly what was saved.
+pub proof fn reads_back(sitting: Sitting) { claim decode(encode(sitting)) == sitting }
+
 // Fails with `exists` rather than start a student's exam again.
 pub fn create(folder: Path, sitting: Sitting) {
   io.make_private_folders(folder)

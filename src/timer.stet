@@ -90,6 +90,7 @@ pub fn Timer.charge(edit self, time: Millis) {
 
   claim if old @phase is :in_section {
     (@closed.size > old @closed.size) == (old @used + time >= @limits[old @closed.size])
+      and (@closed.size > old @closed.size or @phase is :in_section)
   }
 
   var rest = time
