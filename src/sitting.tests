@@ -1,4 +1,5 @@
 import ./samples { after_reboot, after_running, after_sleeping, first_reading }
+import ./trial { Setup, Step, Trial, telling_setups, telling_steps }
 
 // Bo has 10 minutes for bin-1 and hex-1, 5 for a break and 20 for disk-1.
 fn begun(paper: Paper = samples.paper_for("bo")) -> Sitting {
@@ -173,56 +174,60 @@ test "quitting isn't an outage, even with a reboot after it" {
   expect sitting.last_refund()?.verdict == :granted
 }
 
-type FewSeconds = Int where 0 <= it <= 20
-type Seconds = Int where 0 <= it <= 400
+test "with too few spares, a date that hides the time off does gain it" {
+  var sitting = begun(Paper { ..samples.paper_for("bo"), spares: [] })
 
-type Step =
-  | think(FewSeconds)
-  | type_more
-  | move_on
-  | proceed
-  | close_section
-  | kill(Seconds)
-  | close_lid(Seconds)
-  | reboot(Seconds)
+  // The computer was off for a day, and was then told that only its 10 s of uptime had passed.
+  now = Reading { ..after_reboot(first_reading(), 24h), uptime: 10_000, awake: 10_000 }
+  sitting.catch_up(Reading { ..now, date: first_reading().date + 10s }, true)
+  expect sitting.current_id() == "bin-1" and sitting.timer.time_left() == 590_000
+  expect sitting.interruptions[0].gap.evidence is :by_date
+}
 
-// This keeps its own books of real time, and of what the student has had in front of them.
-test "no student gets more time with a question than its section has" (
-  steps: List<Step>,
-  covers_kills: Bool,
-) {
-  var paper = samples.paper_for("bo")
-  paper.sections[0].time = 60_000
-  if covers_kills { paper.policy.causes.push(:kill) }
-
-  var sitting = begun(paper), first_seen = Map<Text, Moment>(), typed = Map<Text, Text>()
+fn check_thinking_time(setup: Setup, steps: [Step]) {
+  var student = Trial.new(setup)
   for step in steps {
-    if sitting.current_id() is some(id) { _ = first_seen.get_or_insert(id, sitting.reading().date) }
-    match step {
-      :think(seconds) => sitting.work(1s * seconds)
-      :move_on => sitting.move_by(1)
-      :proceed => sitting.proceed()
-      :close_section => sitting.close_section()
-      :kill(seconds) => sitting.kill(1s * seconds)
-      :close_lid(seconds) => sitting.close_lid(1s * seconds)
-      :reboot(seconds) => sitting.reboot(1s * seconds)
-      :type_more => if sitting.current() is some(index) {
-        item = sitting.sheet.items[index]
-        sitting.write(item.answer + "x")
-        if sitting.sheet.items[index].answer != item.answer {
-          typed[item.question.id] = item.answer + "x"
-          since = first_seen.get(item.question.id) else panic("it was seen")
-          expect sitting.reading().date - since
-            < if item.question.topic == "disks" { 20m } else { 1m }
-        }
+    student.perform(step)
+    sitting = student.sitting
+    for item in sitting.sheet.items {
+      sighting = student.sightings.get(item.question.id)
+      expect item.is_seen() == (sighting is not none) and item.answer == (sighting?.typed else "")
+
+      // All the real time with a question that can still be answered has been charged.
+      if sighting is some(seen)
+          and seen.section >= sitting.timer.closed.size
+          and item.status is not :locked | :replaced(_) {
+        thought = student.time - seen.time - seen.hidden
+        expect thought <= student.charged() - seen.charged
+        expect thought
+          < if seen.section == 1 {
+            1_200_000
+          } else if setup.has_short_section {
+            60_000
+          } else {
+            600_000
+          }
       }
     }
 
-    expect sitting.sheet.items.all(item => item.answer == (typed.get(item.question.id) else ""))
     if sitting.timer.is_running() {
-      charged = sitting.timer.closed.sum() + sitting.timer.used + sitting.timer.break_used
-      uncharged = (sitting.reading().date - first_reading().date).ms() - charged
+      uncharged = student.shown_time - student.charged()
       expect uncharged == sitting.refunded() and uncharged <= 600_000
     }
+  }
+}
+
+test "no student gets more time with a question than its section has" (
+  setup: Setup,
+  steps: List<Step>,
+) {
+  check_thinking_time(setup, steps)
+}
+
+test "no short run of steps buys thinking time" {
+  steps = telling_steps()
+  (setup, first) = (each(telling_setups()), each(steps))
+  for second in steps {
+    for third in steps { check_thinking_time(setup, [first, second, third]) }
   }
 }
