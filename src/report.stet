@@ -101,9 +101,10 @@ fn name(item: Item) -> Text {
   if item.is_seen() { item.question.id } else { "a spare" }
 }
 
-// Writes a date in UTC, to the second.
+// Writes a date in UTC, to the second. One outside the years 0 to 9999 becomes the nearer end of
+// those.
 fn date_text(moment: Moment) -> Text {
-  time.format(Moment.from_seconds(moment.seconds())).replace(".000Z", "Z")
+  time.format(moment).first_bytes("2027-01-15T08:00:00".size) + "Z"
 }
 
 fn when_and_where(interruption: Interruption) -> Text {

@@ -1,5 +1,6 @@
 import ./gap { Reading }
 import ./samples { after_reboot, after_running, first_reading }
+import ./trial { Absence, Setup, Sighting, Step, Trial, telling_setups, telling_steps }
 
 fn begun() -> Sitting {
   var sitting = Sitting.new(samples.paper_for("bo"))
@@ -90,4 +91,149 @@ test "a date that was set back is pointed out, however far" {
   date = Moment.from_seconds(each(0, -100_000_000_000))
   sitting.catch_up(Reading { ..after_reboot(first_reading(), 5m), date }, true)
   expect text(sitting).contains("1:00 or more went unrecorded. THE COMPUTER'S CLOCK WAS SET BACK.")
+}
+
+// The rest of this file reads a report as an instructor would, with none of the report's helpers,
+// and compares it with the student's own books.
+
+// The lines between two blank ones, with the unindented line that they come under.
+data Entry { heading: Text, lines: List<Text> }
+
+fn entries(report: Str) -> List<Entry> {
+  var found = List<Entry>(), heading = ""
+  for block in report.split_text("\n\n") {
+    lines = block.lines().map(line => Text(line))
+    if block.starts_with(" ") { found.push(Entry { heading, lines }) } else { heading = lines[0] }
+  }
+
+  found
+}
+
+// Tabs become spaces, and whatever else could act on a terminal is blotted out.
+fn as_quoted(answer: Str) -> List<Text> {
+  if answer.is_blank() { return ["    (no answer)"] }
+  answer.lines().map(line => {
+    var shown = "    > "
+    for char in line.chars {
+      if char == '\t' {
+        shown.add("    ")
+      } else {
+        shown.push_char(if char.is_unsafe_to_print() { '\u{fffd}' } else { char })
+      }
+    }
+
+    shown
+  })
+}
+
+fn as_clock(length: Int) -> Text {
+  seconds = length / 1000
+  (hours, minutes, rest) = (seconds / 3600, seconds / 60 % 60, (seconds % 60).zero_pad(2))
+  if hours == 0 { "{minutes}:{rest}" } else { "{hours}:{minutes.zero_pad(2)}:{rest}" }
+}
+
+// RFC 3339 has only the years 0 to 9999.
+fn to_the_second(moment: Moment) -> Text {
+  seconds = moment.seconds().clamp(-62_167_219_200, 253_402_300_799)
+  "{Moment.from_seconds(seconds)}".first_bytes(19) + "Z"
+}
+
+fn check_answer(report: [Entry], item: Item, seen: Sighting) {
+  question = seen.question
+  [entry] = report.filter(each => each.lines[0].contains(" {question.id} (")) else {
+    panic("{question.id} isn't in the report exactly once")
+  }
+
+  expect entry.lines[1..] == ["    {question.text}"] + as_quoted(seen.typed)
+  expect entry.lines[0].contains("({question.topic}, {question.points} points")
+  expect entry.lines[0].contains("locked") == (item.status is :locked)
+  expect entry.heading.starts_with(
+    if item.status is :replaced(_) { "Replaced questions" } else { "Section {seen.section + 1}:" }
+  )
+}
+
+fn check_interruption(entry: Entry, ordinal: Int, absence: Absence) {
+  (from, to) = (to_the_second(absence.from), to_the_second(absence.to))
+  place = if absence.was_on_break { "the break before section" } else { "section" }
+  expect entry.lines[0] == "  {ordinal}. {from} to {to}, in {place} {absence.section + 1}"
+
+  expect entry.lines[1].contains(match absence.cause {
+    :reboot => "lost power"
+    :sleep => "asleep"
+    :kill => "killed"
+    :freeze => "frozen"
+    :quit => "quit"
+  })
+
+  expect entry.lines[2].starts_with("     {as_clock(absence.length)} ")
+  expect entry.lines[2].contains(
+    if absence.is_caught {
+      "SET BACK"
+    } else if absence.has_rebooted {
+      "date is right"
+    } else {
+      "uptime"
+    }
+  )
+
+  expect entry.lines[3].starts_with("     Refunded {as_clock(absence.uncharged)}, since")
+  expect entry.lines.size == 4 + absence.taken_away.size
+  for index, (id, was_locked) in absence.taken_away {
+    expect entry.lines[4 + index].contains(
+      "({id}) was {if was_locked { "locked" } else { "replaced" }}"
+    )
+  }
+}
+
+fn check_report(setup: Setup, steps: [Step]) {
+  var student = Trial.new(setup)
+  for step in steps { student.perform(step) }
+  report = text(student.sitting)
+  found = entries(report)
+
+  for item in student.sitting.sheet.items {
+    if student.sightings.get(item.question.id) is some(seen) {
+      check_answer(found, item, seen)
+    } else {
+      // The student may have typed anything, even this.
+      unquoted = report.lines().filter(line => not line.starts_with("    > ")).join("\n")
+      expect not unquoted.contains(item.question.id) and not unquoted.contains(item.question.text)
+    }
+  }
+
+  account = found.filter(entry => entry.heading.starts_with("Interruptions"))
+  expect report.contains("\nInterruptions: {student.absences.size}\n")
+    and account.size == student.absences.size
+  for index, absence in student.absences { check_interruption(account[index], index + 1, absence) }
+
+  refunded = student.absences.sum(absence => absence.uncharged)
+  expect report.contains("\nRefunded: {as_clock(refunded)} of 10:00\n")
+  expect report.contains("\nNOT FINISHED") == student.sitting.timer.is_running()
+}
+
+test "a report holds every answer and every interruption" (setup: Setup, steps: List<Step>) {
+  check_report(setup, steps)
+}
+
+test "a report holds all that happened in any short run of steps" {
+  steps = telling_steps()
+  (setup, first) = (each(telling_setups()), each(steps))
+  for second in steps {
+    for third in steps { check_report(setup, [first, second, third]) }
+  }
+}
+
+test "a report keeps whatever is typed, even in a question that's then replaced" (
+  answer: Text,
+  is_replaced: Bool,
+) {
+  check_report(telling_setups()[0], [
+    :type_more(answer),
+    :close_lid(if is_replaced { 60 } else { 0 }),
+  ])
+}
+
+test "a report keeps an interruption whose date is too far off to write" {
+  step: Step = :set_date(:years(each(i8(-127), 127)))
+  check_report(telling_setups()[0], List.filled(70, step) + [Step.kill(1)])
 }

@@ -91,6 +91,7 @@ pub data Absence {
   is_caught: Bool,  // the date was too early for the uptime
   length: Int,      // as far as the clocks show it
   uncharged: Int,
+  taken_away: List<(Text, Bool)>,  // each question's id, and whether it was locked and not replaced
 }
 
 // Times are in milliseconds.
@@ -227,6 +228,9 @@ fn Trial.pass(edit self, seconds: Int, now: Reading, cause: Cause?) {
   }
 
   before = @sitting.timer
+  in_play = @sitting.sheet.items
+    .filter(item => item.status is :open | :answered)
+    .map(item => copy item.question.id)
   charged = @charged()
   @sitting.catch_up(now, cause is :kill | :reboot | :quit)
   if before.is_running() and cause is some(why) {
@@ -240,6 +244,9 @@ fn Trial.pass(edit self, seconds: Int, now: Reading, cause: Cause?) {
       is_caught,
       length,
       uncharged: if @sitting.timer.is_running() { length - (@charged() - charged) } else { 0 },
+      taken_away: @sitting.sheet.items
+        .filter(item => item.status is :locked | :replaced(_) and in_play.has(item.question.id))
+        .map(item => (copy item.question.id, item.status is :locked)),
     })
   }
 
