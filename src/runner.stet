@@ -3,6 +3,7 @@
 import ./gap { max_silence }
 import ./machine { Machine }
 import ./millis { Millis }
+import ./sheet { follows }
 import ./sitting { Sitting }
 import ./storage
 
@@ -26,10 +27,22 @@ pub type Runner {
     }
   }
 
+  // It never goes back to an earlier sitting, not even when a save fails.
+  claim every pub method {
+    follows(old @sitting.sheet.items, @sitting.sheet.items)
+      and @sitting.timer.closed.size >= old @sitting.timer.closed.size
+      and @sitting.timer.charged() >= (old @sitting.timer).charged()
+      and @sitting.interruptions.size >= old @sitting.interruptions.size
+  }
+
 // Accounts for the time since the last run. The caller has to hold the folder's lock.
 pub fn Runner.resume(folder: Path, machine: Machine, take sitting: Sitting) -> Runner {
   claim if result.trouble is none {
     last storage.save(_, saved) returned _ and saved == result.sitting
+  }
+
+  claim if (old sitting).timer.is_running() {
+    result.sitting.interruptions.size == (old sitting).interruptions.size + 1
   }
 
   sitting.catch_up(machine.read_clocks(), true)
@@ -78,6 +91,13 @@ pub fn Runner.keep_time(edit self) {
 
 // Saves the draft, the time and the action's result together.
 pub fn Runner.act(edit self, action: Action) {
+  // Unless the disk is still failing, what was typed becomes the answer, whatever the clocks say.
+  claim if @trouble is none and (old @sitting).current() is some(index) {
+    if (old @sitting.sheet.items)[index].is_editable() {
+      @sitting.sheet.items[index].answer == old @draft
+    }
+  }
+
   // No marks are made until the disk works again, so that the wait is recorded as an interruption.
   if @trouble is not none { @save() }
   if @trouble is not none { return }

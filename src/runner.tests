@@ -1,6 +1,7 @@
 import system { FakeDisk }
 import tasks
 import unix { FakeProcess, Process }
+import ./report
 import ./samples
 
 fn disk_with_boot_id() -> FakeDisk {
@@ -78,4 +79,77 @@ test "while the disk is full nothing is shown, and afterward the wait is in the 
   expect runner.is_draft_saved() and on_disk.sheet.items[0].answer == "1101"
   expect on_disk.interruptions.map(each => each.gap.cause) == [:freeze]
     and on_disk.timer.used >= 30_000
+}
+
+type Seconds = Int where 6 <= it <= 200
+
+type Event =
+  | type_more
+  | work
+  | act(Action)
+  | close_lid(Seconds)
+  | freeze(Seconds)
+  | fill_disk(Seconds)
+  | kill(Seconds)
+
+type Events = List<Event> where it.size <= 20
+
+// This goes all the way from the keys and the system's clocks to the report of what's on the disk.
+test "the report has each answer that was called saved, and each interruption" (events: Events) {
+  var runner = begun(), called_saved = Map<Text, Text>(), causes = List<Text>()
+  start = machine.uptime()
+  for turn, event in events {
+    if not runner.sitting.timer.is_running() { break }
+    match event {
+      :type_more => if runner.sitting.current() is some(index) {
+        if runner.sitting.sheet.items[index].is_editable() { runner.draft += "w{turn}." }
+      }
+      :work => runner.work(1500ms)
+      :act(action) => runner.act(action)
+      :close_lid(seconds) => {
+        Process.time_asleep += 1s * seconds
+        causes.push("was asleep")
+      }
+      :freeze(seconds) => {
+        _ = tasks.sleep(1s * seconds)
+        causes.push("was frozen")
+      }
+      :fill_disk(seconds) => {
+        Fs.free_bytes = 0
+        runner.act(:mark)
+        _ = tasks.sleep(1s * seconds)
+        Fs.free_bytes = 1_000_000_000
+        causes.push("was frozen")
+      }
+      :kill(seconds) => {
+        _ = tasks.sleep(1s * seconds)
+        has_quit = storage.load("desk").mark?.has_quit == true
+        runner = Runner.resume("desk", Machine.identify(), storage.load("desk"))
+        causes.push(if has_quit { "student quit" } else { "was killed" })
+      }
+    }
+
+    runner.keep_time()
+    if runner.is_draft_saved() and runner.sitting.current() is some(index) and runner.draft != "" {
+      called_saved[runner.sitting.sheet.items[index].question.text] = runner.draft
+    }
+
+    on_disk = storage.load("desk")
+    text = report.text(on_disk)
+    for question, answer in called_saved { expect text.contains("{question}\n    > {answer}") }
+
+    told = text.lines().filter_map(
+      line => copy ["was asleep", "was frozen", "was killed", "student quit"].first_where(
+        cause => line.contains(cause)
+      )
+    )
+    expect told == causes
+
+    // At most the wait for the next mark is missing from the account.
+    timer = on_disk.timer
+    unaccounted = machine.uptime()
+      - start
+      - (timer.closed.sum() + timer.used + timer.break_used + on_disk.refunded())
+    if timer.is_running() { expect 0 <= unaccounted <= 1000 }
+  }
 }

@@ -162,7 +162,7 @@ fn Sitting.show(edit self, places_on: Int) {
   }
 
   indexes = @sheet.section(section)
-  index = indexes[(position + places_on).floor_mod(indexes.size)]
+  index = indexes[(position + places_on.floor_mod(indexes.size)) % indexes.size]
   @sheet.mark_seen(index)
   @cursor = index
 }

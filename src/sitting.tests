@@ -44,6 +44,13 @@ test "moving wraps around the open section, and only what's shown is seen" {
   expect sitting.current_id() == "bin-1" and sitting.sheet.items.count(item => item.is_seen()) == 2
 }
 
+test "moving wraps around however far it goes" {
+  var sitting = begun()
+  sitting.move_by(1)
+  sitting.move_by(Int.max_value())
+  expect sitting.current_id() == "bin-1"
+}
+
 test "an answer can't be changed once its section has run out" {
   var sitting = begun()
   sitting.write("1101")
