@@ -74,6 +74,12 @@ pub fn Runner.is_draft_saved(self) -> Bool {
     @trouble is none and @sitting.sheet.items[index].answer == @draft
   }
 
+  claim if @trouble is none
+      and @sitting.current() is some(index)
+      and @sitting.sheet.items[index].answer == @draft {
+    result
+  }
+
   @trouble is none and @draft == @current_answer()
 }
 
@@ -91,6 +97,10 @@ pub fn Runner.keep_time(edit self) {
 
 // Saves the draft, the time and the action's result together.
 pub fn Runner.act(edit self, action: Action) {
+  claim if old @trouble is none {
+    Sitting.catch_up(is_restart: false) called and storage.save called
+  }
+
   // Unless the disk is still failing, what was typed becomes the answer, whatever the clocks say.
   claim if @trouble is none and (old @sitting).current() is some(index) {
     if (old @sitting.sheet.items)[index].is_editable() {

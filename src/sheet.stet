@@ -15,16 +15,29 @@ pub data Place { section: Size, position: Size }
 // A spare has no place until it's used.
 pub data Item { question: Question, place: Place?, status: Status = :unseen, answer: Text = "" }
 
-pub fn Item.is_seen(self) -> Bool { @status is not :unseen }
+// Other claims are worded with these four, so each has a claim that says it another way.
+pub fn Item.is_seen(self) -> Bool {
+  claim result == (@status is :open | :answered | :locked | :replaced(_))
 
-pub fn Item.is_editable(self) -> Bool { @status is :open | :answered }
+  @status is not :unseen
+}
+
+pub fn Item.is_editable(self) -> Bool {
+  claim result == (@status is not :unseen | :locked | :replaced(_))
+
+  @status is :open | :answered
+}
 
 pub fn Item.is_in(self, section: Size) -> Bool {
+  claim result == (@place?.section == section and @status is :unseen | :open | :answered | :locked)
+
   @place is some(place) and place.section == section and @status is not :replaced(_)
 }
 
 // Whether the student could still use time to think about it, if this section isn't closed yet.
 pub fn Item.is_exposed(self, first_section: Size) -> Bool {
+  claim result == (@status is :open | :answered and (@place?.section else -1) >= first_section)
+
   @is_editable() and @place is some(place) and place.section >= first_section
 }
 
@@ -194,6 +207,9 @@ pub fn Sheet.write(edit self, index: Size, answer: Str) {
 pub fn Sheet.put_down(edit self, index: Size) {
   require index < @items.size
   claim same_answers(old @items, @items)
+  claim if (old @items)[index].status is :open {
+    (@items[index].status is :answered) == not @items[index].answer.is_blank()
+  }
 
   if @items[index].status is :open and not @items[index].answer.is_blank() {
     @items[index].status = :answered

@@ -119,7 +119,7 @@ pub fn Sitting.new(paper: Paper) -> Sitting {
 }
 
 pub fn Sitting.refunded(self) -> Millis {
-  claim result <= @policy.allowance
+  claim result == @interruptions.sum(each => each.refund.time) and result <= @policy.allowance
 
   @interruptions.sum(each => each.refund.time)
 }
@@ -305,6 +305,7 @@ pub fn Sitting.catch_up(edit self, now: Reading, is_restart: Bool) {
   // The refund that's due is given, and is recorded with its reason.
   claim every added in @interruptions[old @interruptions.size..] {
     (old self).owes(added.gap, added.refund)
+      and @refunded() == (old self).refunded() + added.refund.time
   }
 
   if @timer.phase is :finished { return }

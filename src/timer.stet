@@ -41,7 +41,12 @@ pub fn Timer.new(limits: [Millis], break_limit: Millis) -> Timer {
   Timer { limits, break_limit }
 }
 
-pub fn Timer.is_running(self) -> Bool { @phase is :in_section | :on_break }
+pub fn Timer.is_running(self) -> Bool {
+  // Most claims on time are about a running timer, so a slip here would empty them.
+  claim result == (@phase is not :not_started | :finished)
+
+  @phase is :in_section | :on_break
+}
 
 pub fn Timer.open_section(self) -> Size? {
   if @phase is :in_section { @closed.size } else { none }
@@ -58,6 +63,7 @@ pub fn Timer.time_left(self) -> Millis? {
 
 // Starts the exam, or ends a break. What's left of the breaks is kept for later.
 pub fn Timer.start_section(edit self) {
+  claim @closed == old @closed and (@phase is :in_section or old @phase is :finished)
   claim @charged() == (old self).charged()
 
   if @phase is :not_started | :on_break { @phase = :in_section }
@@ -65,6 +71,7 @@ pub fn Timer.start_section(edit self) {
 
 // Time that a section didn't use is not carried over.
 pub fn Timer.close_section(edit self) {
+  claim @closed == if old @phase is :in_section { old @closed + [old @used] } else { old @closed }
   claim @charged() == (old self).charged()
 
   if @phase is not :in_section { return }
