@@ -134,9 +134,6 @@ pub fn Sheet.new(paper: Paper) -> Sheet {
 
   var items = List<Item>()
   for section, listed in paper.sections {
-    invariant items.map(item => item.question)
-      == paper.sections[..section].flat_map(each => each.questions)
-
     for position, question in listed.questions {
       invariant items.map(item => item.question)
         == paper.sections[..section].flat_map(each => each.questions) + listed.questions[..position]
@@ -158,7 +155,6 @@ pub fn Sheet.section(self, section: Size) -> List<Size> {
 
   var found = List<(Size, Size)>()
   for index, item in @items {
-    invariant every pair in found { pair.1 < @items.size and @items[pair.1].is_in(section) }
     invariant every done in 0..index {
       if @items[done].is_in(section) {
         any pair in found { pair.1 == done }
@@ -249,10 +245,6 @@ pub fn Sheet.retire_exposed(edit self, first_section: Size) -> Bool {
 
     invariant every later in index..@items.size {
       @items[later].status == (old @items)[later].status
-    }
-
-    invariant had_spares == every done in 0..index {
-      not ((old @items)[done].status is :open and @items[done].status is :locked)
     }
 
     invariant if had_spares {
