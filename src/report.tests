@@ -185,6 +185,40 @@ fn check_interruption(entry: Entry, ordinal: Int, absence: Absence) {
   }
 }
 
+// The sitting's own figures are proved, so this checks that they're the ones in the report.
+fn check_figures(report: Str, sitting: Sitting) {
+  timer = sitting.timer
+  expect report.contains("\nBreaks: {as_clock(timer.break_used)} of 5:00\n")
+  for section, title in ["Numbers", "Systems"] {
+    limit = as_clock(timer.limits[section])
+    state = if section < timer.closed.size {
+      "closed, {as_clock(timer.closed[section])} of {limit} used"
+    } else if section == timer.closed.size and timer.phase is :in_section {
+      "open, {as_clock(timer.used)} of {limit} used"
+    } else {
+      "not begun, {limit}"
+    }
+
+    expect report.contains("\nSection {section + 1}: {title} ({state})\n")
+  }
+
+  account = entries(report).filter(entry => entry.heading.starts_with("Interruptions"))
+  for index, interruption in sitting.interruptions {
+    expect account[index].lines[2].contains("At least {as_clock(interruption.gap.outage)} of")
+      or interruption.gap.evidence is :lower_bound
+    expect account[index].lines[3].contains(match interruption.refund.verdict {
+      :granted => "covers it"
+      :capped => "the most"
+      :not_covered => "doesn't cover"
+      :too_short => "too short"
+      :allowance_spent => "no allowance"
+      :unverifiable => "can't be trusted"
+      :no_spares => "too few spare"
+      :too_late => "would have ended"
+    })
+  }
+}
+
 fn check_report(setup: Setup, steps: [Step]) {
   var student = Trial.new(setup)
   for step in steps { student.perform(step) }
@@ -209,6 +243,7 @@ fn check_report(setup: Setup, steps: [Step]) {
   refunded = student.absences.sum(absence => absence.uncharged)
   expect report.contains("\nRefunded: {as_clock(refunded)} of 10:00\n")
   expect report.contains("\nNOT FINISHED") == student.sitting.timer.is_running()
+  check_figures(report, student.sitting)
 }
 
 test "a report holds every answer and every interruption" (setup: Setup, steps: List<Step>) {
@@ -231,6 +266,10 @@ test "a report keeps whatever is typed, even in a question that's then replaced"
     :type_more(answer),
     :close_lid(if is_replaced { 60 } else { 0 }),
   ])
+}
+
+test "a report says when the allowance is spent" {
+  check_report(telling_setups()[0], List.filled(4, Step.close_lid(300)))
 }
 
 test "a report keeps an interruption whose date is too far off to write" {
