@@ -6,8 +6,10 @@
   puts an older copy of it back. That takes a server, or an account that the student doesn't have.
 - **What if the spares run out?** Then the student keeps the questions and gets no refund. The other
   choice was to take unanswered questions away, which would cost an honest student their points.
-  So with no spares left, a student who sets the date back a little while the computer is off does
-  gain time.
+  So with too few spares, a student who sets the date back while the computer is off does gain time,
+  and there's no limit to it: a day can be made to look like the seconds that a boot takes. They can
+  also use the spares up on purpose, by rebooting. Only the reboots in the report give it away.
+  Should such a reboot lock the questions instead?
 - **How long was the computer off?** Only its date can say, and the student can set that. So seen
   questions are replaced after every reboot, refund or not, while the spares last. A date that's
   wrongly ahead is charged, and can close sections for good. The report says which lengths rest on
@@ -21,8 +23,11 @@
 3. However often the runner is killed, the refunds never add up to more than the exam's allowance.
 4. A replacement question has the same topic and points, and I have never seen it.
 5. Nobody buys thinking time: all the time that the clocks show is charged or refunded, and after a
-   refund no question that was seen before it can be answered.
-6. The instructor is told of every interruption.
+   refund no question that was seen before it can be answered. Nor can one after a reboot, while the
+   spares last. No question is seen before its section opens.
+6. The instructor is told of every interruption, and gets every answer that was saved.
+7. I get the refund that the policy allows, unless the spares are too few or the exam would have
+   ended anyway. An unfinished question is never locked while a spare fits it.
 
 ## Other rules
 - The exam starts at the student's Ctrl-G. It has no opening or closing date.
@@ -31,6 +36,9 @@
 - A section can be closed early. Its unused time is lost, and its drafts count as answers.
 - Editing a finished answer makes it a draft again, until the student moves on.
 - Spares are used in the file's order. A question that was never shown isn't replaced.
+- A sleep of under 1 s is charged, and isn't an interruption. All that happens between two saved
+  marks is one interruption, so a freeze with a sleep in it is listed as a sleep, at their full
+  length.
 - The clock runs while the notice of an interruption is on the screen.
 - If a section would run out even with a refund, its questions aren't replaced, and the refund goes
   to what follows. If the whole exam would, there's no refund.
@@ -42,6 +50,6 @@
   as a reboot if one follows.
 - `issue` never overwrites a sitting, and `sit` never creates one. A damaged one is refused.
 - A folder holds nothing about other students. Its report leaves out questions that weren't shown,
-  since the student can run it too. The report's dates are in UTC.
+  since the student can run it too. The report's dates are in UTC, and stop at the years 0 and 9999.
 - An exam file is refused for an unknown field, a repeated id or question text, an empty section, or
   a time of over a year. `extra_percent` is at most 65,535.

@@ -48,32 +48,69 @@ charged, and runs on through breaks and later sections.
 After a refund or a reboot, the questions that the student has seen in the open section are taken
 out of play. Finished answers, which the student moved on from, are locked and still count. The
 other questions are replaced, and their drafts stay in the report. If there are too few spares for
-that, the questions stay and nothing is refunded.
+that, nothing is refunded, and the questions stay unless the date was caught being set back.
 
 ## What's proved
-- A sitting's refunds never add up to more than its allowance. The refund that's worked out for
-  a gap follows the policy, and is no longer than the gap.
-- A closed section never reopens, and its answers never change. No section or break is charged more
-  than its limit, and time that was charged is never given back.
-- A replacement has the same topic and points, and came from the pool without having been recorded
-  as seen. The current question is always recorded as seen.
+**Refunds**
+- A sitting's refunds never add up to more than its allowance.
+- Each interruption is refunded exactly what the policy allows. That's withheld only if the exam
+  would have ended even so, or if the open section has more seen, unfinished questions of some topic
+  and points than there are spares for. The reason that's recorded is true.
+
+**Time**
+- All the time that the clocks show from one mark to the next is charged or refunded until the exam
+  ends, and no more. Within one boot that's the uptime, whatever the date says. Across a reboot it's
+  what the date says, and on the same computer at least the new uptime.
+- A section or the exam runs out exactly when its time is used up. No section or break is charged
+  more than its limit, and time that was charged is never given back.
+- A closed section never reopens, and its answers never change.
+
+**Questions**
+- The current question is always recorded as seen, and none is seen before its section opens.
 - After a refund, every question that was seen is locked, replaced or in a closed section, and stays
-  so.
-- Within one boot, every millisecond from one mark to the next is charged or refunded until the exam
-  ends, whatever the date says.
-- Every restart during the exam adds an interruption to the account, and none is ever removed.
+  so. The same goes for a reboot with no refund, unless the spares are too few and the date wasn't
+  caught being set back. Questions are taken away for no other reason, except an uptime that runs
+  backward.
+- A replacement has the same topic and points, and neither the id nor the text of any question that
+  was recorded as seen. No sitting is issued in which two questions share an id or a text.
+- An unfinished question is locked only if a clock was caught being set back, and no spare that fits
+  it is left.
+
+**Interruptions**
+- Every restart during the exam, every sleep of 1 s or more and every freeze of over 5 s adds an
+  interruption to the account, and none is ever changed or removed. It has the cause and the length
+  that the table above gives, its section, and the questions that it took away.
+
+**Answers**
 - Only writing to the current question changes an answer. The runner hands out a sitting, or calls
   an answer saved, only when exactly that has been through a durable save.
+- The bytes that are saved decode to exactly that sitting.
 
-These are about the sitting in memory and the calls that save it. They trust the disk to keep what
-it has synced.
+### Where the proofs stop
+- They're about the sitting in memory and the calls that save it. They trust the disk to keep what
+  it has synced, and the student not to edit the file.
+- They take the clocks' readings as given. **If the spares are too few, a student who sets the date
+  back while the computer is off can gain any amount of time** with the questions that they've seen.
+- "Seen" means recorded as seen. Two questions that ask the same thing in other words count as
+  different.
+- Nothing is proved about the screen or the report's text.
 
 ## What's only tested
+- That the report holds every answer and every interruption, and no question that wasn't shown. The
+  reports of drawn sittings are compared with books that the test keeps. In an answer, a tab becomes
+  spaces, and any other control character or direction mark becomes U+FFFD.
+- That all the real time with a question that's still open has been charged, apart from the gain
+  above. The drawn sittings have kills, quits, freezes, sleep, reboots, other computers, moved dates
+  and missing spares.
 - That the screen shows what the runner hands it, and takes no key after a deadline or an outage.
+- That the runner reads the right clocks and ids, and marks the time about once a second.
 - That a saved sitting reads back after kills, power cuts and disk faults. Power cuts, reboots and
   sleep are simulated. Kills and freezes are also real, in test/interruptions.py.
-- Giving the refund that was worked out, telling causes apart, and a gap's length across a reboot.
-- Extensions, the report's text, and refusing an exam in which two questions have the same text.
+- That the times, the extensions and the policy are the exam file's, and refusing two questions
+  whose texts differ only in spacing.
 - That only one runner at a time gets a sitting.
 
-A sitting's checksum and the rules on its totals are checked each time it's read.
+## What's checked at run time
+A sitting is refused when it's read if its checksum is wrong, a total is over its limit, a
+replacement doesn't match, or a question was seen before its section. That its questions all differ
+isn't checked again.

@@ -37,8 +37,7 @@ pub data Gap {
   outage: Millis,  // the part of the length in which the student can't have been working
 } where outage <= length
 
-// The claims below spell out the numbers that README.md gives, so that they check the constants
-// too.
+// The claims below spell out the rules' numbers, so that they check the constants too.
 
 // Whether the uptime alone says how long it has been.
 pub spec fn is_measured(last: Reading, now: Reading) -> Bool {
