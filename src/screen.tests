@@ -87,6 +87,19 @@ test "a stray key doesn't close a section, or end a break" with scenarios {
   })
 }
 
+test "a long title hides neither the countdown nor the warning about closing" with scenarios {
+  with_sitting(() => {
+    title = "Part A: processes, threads, scheduling and synchronization (answer all)"
+    write_file("exam.json", samples.exam_json().replace("Numbers", title))
+    remove_file("desk/sitting")
+    expect run_command("issue exam.json bo desk").exit_code == 0
+
+    student = begin()
+    expect shown(student).contains("10:00 left")
+    press(student, "\x18", "You can't come back to it.")
+  })
+}
+
 test "after a power cut the time is refunded and the question is replaced" with scenarios {
   with_sitting(() => {
     student = begin()
