@@ -1,12 +1,14 @@
 // These tests sit the sample exam, by typing into the real main on a simulated machine.
 import unix
+import extra/term_ui as ui
 import extra/tui
 import server/scenarios {
   HostProcess, becomes_true, move_clock, power_loss, read_file_bytes, remove_file, run_command,
   set_disk_fault, start_command, wait, write_file,
 }
 import ./main
-import ./samples
+import ./samples { first_reading }
+import ./sitting { Sitting }
 
 const boot_id = "/proc/sys/kernel/random/boot_id"
 const go_on = "\x07"
@@ -222,4 +224,29 @@ test "a failing disk hides the exam, and loses nothing once it works again" with
     power_loss()
     expect report_text().contains("> 1101\n")
   })
+}
+
+type Columns = Int where 30 <= it <= 200
+
+test "no title hides the time left, or the warning about closing" (
+  exam_title: Text,
+  section_title: Text,
+  repeats: u8,
+  columns: Columns,
+) {
+  var paper = samples.paper_for("bo")
+  paper.title = exam_title.repeat(repeats)
+  paper.sections[0].title = section_title.repeat(repeats)
+  var sitting = Sitting.new(paper)
+  sitting.catch_up(first_reading(), true)
+  sitting.proceed()
+
+  var session = ui.Session.new((columns, 24))
+  frame = session.render((edit provider) => with ui.View = edit provider {
+    show_header(sitting, 3_845_000)
+    show_confirmation(sitting)
+  })
+
+  expect frame.text().contains("1:04:05 left")
+  expect frame.text().contains("You can't come back to it.")
 }
