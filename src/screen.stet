@@ -48,7 +48,7 @@ pub fn Screen.show(edit self) {
       :trouble => panic("the sitting is saved")
     }
   } else {
-    ui.label("NOT SAVED: {@runner.trouble else ""}", style: alert)
+    ui.text("NOT SAVED: {@runner.trouble else ""}", style: alert)
     ui.text("The exam comes back as soon as it can be saved. The clock is still running.")
     ui.spacer()
   }
@@ -93,9 +93,11 @@ fn show_header(sitting: Sitting, time_left: Size?) {
   ui.row(gap: 2, () => {
     ui.label("{sitting.title} ({sitting.student})", style: bold, width: :fill)
     if time_left is some(left) {
-      what = if sitting.timer.phase is :on_break { "Break" } else { section_name(sitting) }
+      what = if sitting.timer.phase is :on_break { "the break" } else { section_name(sitting) }
       style = if left <= last_minute { alert } else { bold }
-      ui.label("{what}: {clock_text(left.round_up(1000))} left", style: style)
+
+      // The time comes first, since a label that doesn't fit loses its end.
+      ui.label("{clock_text(left.round_up(1000))} left in {what}", style: style)
     }
   })
 
@@ -182,7 +184,8 @@ fn Screen.show_answer(edit self, index: Size) {
 fn show_confirmation(sitting: Sitting) {
   indexes = sitting.sheet.section(sitting.timer.closed.size)
   blank = indexes.count(index => sitting.sheet.items[index].answer.is_blank())
-  ui.label("Close {section_name(sitting)}? You can't come back to it.", style: alert)
+  ui.label("Close {section_name(sitting)}?", style: alert)
+  ui.label("You can't come back to it.", style: alert)
   ui.label("Questions with no answer: {blank} of {indexes.size}")
   ui.spacer()
 }

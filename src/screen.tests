@@ -82,7 +82,7 @@ test "a stray key doesn't close a section, or end a break" with scenarios {
     student = begin()
     press(student, "\x18", "Questions with no answer: 2 of 2")
     press(student, "y", "No answer yet")
-    press(student, close_section + "still typing\r\t" + close_section, "Break: 0:19 left")
+    press(student, close_section + "still typing\r\t" + close_section, "0:19 left in the break")
     wait(19s)
     press(student, "", "The clock is running for Systems")
     expect not report_text().contains("Why can a power cut")
