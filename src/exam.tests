@@ -43,6 +43,11 @@ test "mistakes in an exam are refused" {
   expect problem_with("Write 22 in binary.", " ").contains("can't be blank")
 }
 
+test "a spare that differs from a question only in a no-break space is refused" {
+  expect problem_with("Write 22 in", "Write\u{a0}13 in")
+    == "questions bin-1 and bin-2 have the same text"
+}
+
 test "an exam needs sections, and a section needs questions" {
   start = `{"title": "T", "outages": {"allowance": "2m"}, "students": {}, "sections": `
   expect Exam.parse(start + "[]}") fails BadExam { reason: "there are no sections" }
