@@ -48,6 +48,47 @@ test "a spare that differs from a question only in a no-break space is refused" 
     == "questions bin-1 and bin-2 have the same text"
 }
 
+// These are ways to type a text that a reader can't tell apart.
+table Space   | text: Str {
+  plain       | " "
+  double      | "  "
+  line_break  | "\r\n"
+  no_break    | "\u{a0}"
+  narrow      | "\u{202f}"
+  ideographic | "\u{3000}"
+}
+
+table Invisible   | text: Str {
+  nothing         | ""
+  soft_hyphen     | "\u{ad}"
+  zero_width      | "\u{200b}"
+  direction_mark  | "\u{200e}"
+  byte_order_mark | "\u{feff}"
+}
+
+data Typing { space: Space, invisible: Invisible, is_accent_apart: Bool }
+
+// And these are words that a reader can tell apart, if only just.
+table Word    | text: Str {
+  bare        | "resume"
+  accented    | "résumé"
+  capital     | "Resume"
+  digit       | "x2"
+  superscript | "x²"
+}
+
+fn question_with(id: Str, word: Word, typing: Typing) -> Question {
+  accent = if typing.is_accent_apart { "e{typing.invisible.text}\u{301}" } else { "é" }
+  text = "Ex{typing.invisible.text}plain{typing.space.text}{word.text.replace("é", accent)}"
+  Question { id, topic: "t", points: 1, text: text + typing.invisible.text }
+}
+
+test "two questions are repeats exactly when they read the same" (one: Typing, other: Typing) {
+  (first, second) = (each(Word.all), each(Word.all))
+  questions = [question_with("a", first, one), question_with("b", second, other)]
+  expect (find_repeat(questions) is not none) == (first == second)
+}
+
 test "an exam needs sections, and a section needs questions" {
   start = `{"title": "T", "outages": {"allowance": "2m"}, "students": {}, "sections": `
   expect Exam.parse(start + "[]}") fails BadExam { reason: "there are no sections" }
