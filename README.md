@@ -107,7 +107,7 @@ that, nothing is refunded, and the questions stay unless the date was caught bei
 - That a saved sitting reads back after kills, power cuts and disk faults. Power cuts, reboots and
   sleep are simulated. Kills and freezes are also real, in test/interruptions.py.
 - That the times, the extensions and the policy are the exam file's, and refusing two questions
-  whose texts differ only in spacing.
+  whose texts differ only in spacing, invisible characters or how an accent was typed.
 - That only one runner at a time gets a sitting.
 
 ## What's checked at run time

@@ -1,6 +1,7 @@
 // The instructor's exam file: reading it, checking it, and making each student's paper from it.
 import json { Json }
 import time
+import unicode
 import ./millis { Millis }
 import ./paper { Cause, NonBlank, Paper, Policy, Question, Section, all_differ }
 
@@ -88,7 +89,11 @@ fn find_repeat(questions: [Question]) -> Text? {
   none
 }
 
-fn wording(text: Str) -> Text { text.words().list().join(" ") }
+// Leaves out what a reader can't see: spacing, invisible characters, and how an accent was typed.
+fn wording(text: Str) -> Text {
+  visible = unicode.split_where(text, char => unicode.is_default_ignorable(char)).join("")
+  unicode.words(unicode.nfc(visible)).join(" ")
+}
 
 pub spec fn Exam.all_questions(self) -> [Question] {
   @sections.flat_map(section => section.questions) + @spares
