@@ -24,3 +24,9 @@ test "a machine with no id goes by its host name" {
   Process.host = "desktop"
   expect identified("two\n", none).machine != first.machine
 }
+
+test "two machines whose ids are empty aren't taken for one" {
+  first = identified("one\n", "")
+  Process.host = "desktop"
+  expect identified("two\n", "").machine != first.machine
+}
