@@ -45,6 +45,7 @@
 - A date that's more than 5 s too early for the uptime after a reboot counts as set back. The uptime
   is charged, nothing is refunded, and seen questions are taken away even if they have no spare.
 - A folder can be carried to another computer. That counts as a reboot, measured by the date alone.
+  Computers are told apart by /etc/machine-id, or by their host names if it holds no real id.
 - While a save is failing, the exam is hidden, the clock runs and the save is tried every second.
 - Ctrl-Z does nothing. SIGTERM or a closed terminal saves what was typed, and counts as a kill, or
   as a reboot if one follows.

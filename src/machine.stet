@@ -10,10 +10,16 @@ pub type Machine { id: Text, boot: Text }
 
 pub fn Machine.identify() -> Machine {
   boot = io.read_text("/proc/sys/kernel/random/boot_id")
-  name = io.read_text("/etc/machine-id") catch io.Error { reason: :missing, .. } { host_name() }
+  id = io.read_text("/etc/machine-id") catch io.Error { reason: :missing, .. } { "" }
+  name = if is_machine_id(id.trim()) { id } else { host_name() }
 
   // The id goes to the instructor in the sitting, so it's hashed, as machine-id(5) asks.
   Machine { id: codec.hex(sha256.hmac_bytes(name.trim(), "examclock")), boot: boot.trim() }
+}
+
+// A system image may leave the file empty, or with a placeholder that all its copies share.
+fn is_machine_id(text: Str) -> Bool {
+  codec.from_hex(text) is some(id) and id.size == 16 and id.any(byte => byte != 0)
 }
 
 // Machines that have no name are taken to be the same one, which can only charge more time.
