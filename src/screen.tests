@@ -226,6 +226,20 @@ test "a failing disk hides the exam, and loses nothing once it works again" with
   })
 }
 
+// A save makes two syncs.
+fn slow_down_saves(time: Duration) { set_disk_fault(:slow(time / 2)) }
+
+test "a save that takes 4.2 s doesn't interrupt the student" with scenarios {
+  with_sitting(() => {
+    student = begin()
+    slow_down_saves(4200ms)
+    wait(20s)
+    set_disk_fault(:ok)
+    wait(6s)
+    expect report_text().contains("Interruptions: 0") and shown(student).contains("Write 13")
+  })
+}
+
 type Columns = Int where 30 <= it <= 200
 
 test "no title hides the time left, or the warning about closing" (
