@@ -240,6 +240,28 @@ test "a save that takes 4.2 s doesn't interrupt the student" with scenarios {
   })
 }
 
+type SaveMillis = Int where 0 <= it <= 4950
+type SaveTimes = List<SaveMillis> where it.size <= 4
+
+test "no saves that take under 5 s interrupt the student, or lose a key" (times: SaveTimes)
+    with scenarios {
+  with_sitting(() => {
+    student = begin()
+    var typed = "answer"
+    student.type_text(typed)
+    for turn, time in times {
+      slow_down_saves(1ms * time)
+      wait(6s)
+      student.type_text(" {turn}")
+      typed += " {turn}"
+    }
+
+    set_disk_fault(:ok)
+    wait(7s)
+    expect report_text().contains("Interruptions: 0") and report_text().contains("> {typed}\n")
+  })
+}
+
 type Columns = Int where 30 <= it <= 200
 
 test "no title hides the time left, or the warning about closing" (
