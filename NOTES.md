@@ -47,6 +47,7 @@
 - A folder can be carried to another computer. That counts as a reboot, measured by the date alone.
   Computers are told apart by /etc/machine-id, or by their host names if it holds no real id.
 - While a save is failing, the exam is hidden, the clock runs and the save is tried every second.
+- A save that takes over 5 s counts as a freeze, so the exam can't be sat while every save does.
 - Ctrl-Z does nothing. SIGTERM or a closed terminal saves what was typed, and counts as a kill, or
   as a reboot if one follows.
 - `issue` never overwrites a sitting, and `sit` never creates one. A damaged one is refused.

@@ -9,6 +9,10 @@ import ./storage
 
 const mark_interval = 1000
 
+// A mark is made at the first tick after it's due, and that has to come before it counts as a
+// freeze.
+const max_mark_interval = max_silence - 250
+
 pub type Action = mark | proceed | move_by(Int) | close_section | quit
 
 pub type Runner {
@@ -147,6 +151,6 @@ fn Runner.save(edit self) {
   @trouble = none
   @next_mark = machine.uptime() + mark_interval
   if @sitting.mark is some(mark) and @sitting.timer.time_left() is some(left) {
-    @next_mark = min(@next_mark, mark.reading.uptime + min(left, max_silence))
+    @next_mark = min(@next_mark, mark.reading.uptime + min(left, max_mark_interval))
   }
 }
