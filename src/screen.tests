@@ -135,6 +135,21 @@ test "a kill costs the whole time away, even if the date is set back" with scena
   })
 }
 
+// A virtual machine that's paused stops its uptime, and only its date catches up afterward.
+test "the instructor is told of an hour that only the date shows" with scenarios {
+  with_sitting(() => {
+    student = begin()
+    move_clock(1h)
+    press(student, "", "Your exam was interrupted")
+    expect report_text().contains("Interruptions: 1")
+      and report_text().contains("The date moved on by 1:00:00 MORE")
+
+    // It may only have been a wrong date that was put right, so the student loses nothing.
+    press(student, go_on, "Write 13 in binary.")
+    expect shown(student).contains("9:5")
+  })
+}
+
 test "quitting or a signal saves what was just typed" with scenarios {
   with_sitting(() => {
     student = begin()
