@@ -289,7 +289,14 @@ pub fn Sitting.catch_up(edit self, now: Reading, is_restart: Bool) {
     @interruptions.size == old @interruptions.size + 1
   }
 
-  // So is every sleep and freeze, each with its own gap and place, and nothing else is.
+  // Time that only the date shows may have been spent thinking, so the instructor is told of it.
+  claim if (old @timer).is_running() and old @mark is some(last) {
+    if (now.date - last.reading.date).ms() > elapsed(last.reading, now) + 5000 {
+      @interruptions.size == old @interruptions.size + 1
+    }
+  }
+
+  // Each of those, and each sleep and freeze, has its own gap and place. Nothing else is added.
   claim if (old @timer).is_running() and old @mark is some(last) {
     if not is_restart and is_steady(last.reading, now) {
       @interruptions == old @interruptions
