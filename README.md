@@ -37,13 +37,16 @@ clocks, in one synced file. The next reading is compared with that mark.
 | Cause | How it's told | Its length comes from |
 |-|-|-|
 | `reboot` | The boot id has changed, as after a power cut | The date, and at least the new uptime |
-| `sleep` | The boot clock ran while the monotonic clock didn't | The boot clock, which can't be set |
+| `sleep` | The boot clock ran while the monotonic clock didn't | The boot clock |
 | `kill` | A new process in the same boot | The boot clock |
 | `freeze` | No mark for over 5 s, as after SIGSTOP or on a full disk | The boot clock |
 | `quit` | The student pressed Ctrl-Q or Ctrl-C | The boot clock, or the date after a reboot |
 
 Only time that was certainly lost is refunded: the time asleep, or else the gap less 5 s. The rest is
 charged, and runs on through breaks and later sections.
+
+If the date runs over 5 s ahead of the boot clock, it was set, or the computer was paused as a
+virtual machine can be. The report lists that as an interruption, but the jump isn't charged.
 
 After a refund or a reboot, the questions that the student has seen in the open section are taken
 out of play. Finished answers, which the student moved on from, are locked and still count. The
@@ -77,9 +80,10 @@ that, nothing is refunded, and the questions stay unless the date was caught bei
   it is left.
 
 **Interruptions**
-- Every restart during the exam, every sleep of 1 s or more and every freeze of over 5 s adds an
-  interruption to the account, and none is ever changed or removed. It has the cause and the length
-  that the table above gives, its section, and the questions that it took away.
+- Every restart during the exam, every sleep of 1 s or more, every freeze of over 5 s and every such
+  jump of the date adds an interruption to the account, and none is ever changed or removed. It has
+  the cause and the length that the table above gives, both dates, its section, and the questions
+  that it took away.
 
 **Answers**
 - Only writing to the current question changes an answer. The runner hands out a sitting, or calls

@@ -5,7 +5,7 @@ import ./paper { Cause }
 // A runner that's working never takes keys for longer than this without saving a mark.
 pub const max_silence = 5000
 
-// A date can be this far out after a reboot without anyone having set it.
+// A date can be this far out without anyone having set it.
 const date_tolerance = 5000
 
 // Less than this is taken for the time between reading one clock and the other.
@@ -65,9 +65,12 @@ pub spec fn time_asleep(last: Reading, now: Reading) -> Int {
   elapsed(last, now) - (now.awake - last.awake)
 }
 
-// Whether a runner that kept running was neither asleep nor frozen.
+// Whether a runner that kept running was neither asleep nor frozen, by any of the clocks.
 pub spec fn is_steady(last: Reading, now: Reading) -> Bool {
-  is_measured(last, now) and elapsed(last, now) <= 5000 and time_asleep(last, now) < 1000
+  is_measured(last, now)
+    and elapsed(last, now) <= 5000
+    and time_asleep(last, now) < 1000
+    and (now.date - last.date).ms() <= elapsed(last, now) + 5000
 }
 
 pub fn between(last: Reading, now: Reading, fate: Fate) -> Gap {
@@ -131,6 +134,16 @@ fn bound_length(last: Reading, now: Reading) -> (Millis, Evidence) {
 }
 
 // Whether this is more than the usual wait between two marks.
-pub fn Gap.is_interruption(self) -> Bool {
+pub fn Gap.is_interruption(self) -> Bool { @has_stopped_runner() or @date_jump() is not none }
+
+// Whether the runner is known to have stopped marking time.
+pub fn Gap.has_stopped_runner(self) -> Bool {
   @cause is not :freeze or @length > max_silence or @evidence is not :measured
+}
+
+// Returns the time that only the date shows. A virtual machine that's paused stops its uptime, but
+// that can't be told from a wrong date being put right, so this is reported and isn't charged.
+pub fn Gap.date_jump(self) -> Millis? {
+  jump = (@to - @from).ms() - @length
+  if jump > date_tolerance { jump } else { none }
 }

@@ -22,6 +22,14 @@ test "only a long silence interrupts a runner that's still running" {
   expect between(start, start, each(Fate.died, :quit)).is_interruption()
 }
 
+test "a date that runs over 5 s ahead of the uptime is an interruption, and isn't charged" {
+  jump = each(-1h, 5s, 5001ms, 1h)
+  now = with_date_moved(after_running(first_reading(), 1s), jump)
+  gap = between(first_reading(), now, :still_running)
+  expect gap.is_interruption() == (jump > 5s) and gap.length == 1000 and gap.outage == 0
+  expect gap.date_jump() == if jump > 5s { jump.ms() } else { none }
+}
+
 test "a short sleep doesn't turn a long freeze into an outage" {
   frozen = after_running(first_reading(), 10m)
   expect summary(frozen, :still_running) == (:freeze, :measured, 600_000, 595_000)

@@ -114,10 +114,10 @@ fn when_and_where(interruption: Interruption) -> Text {
 
 // Says what happened, and what was done about it. The student is shown this too.
 pub fn explain(sitting: Sitting, interruption: Interruption) -> List<Text> {
-  refund = interruption.refund
+  (gap, refund) = (interruption.gap, interruption.refund)
   var lines: List<Text> = [
-    describe(interruption.gap.cause),
-    bounds(interruption.gap),
+    if gap.has_stopped_runner() { describe(gap.cause) } else { "The computer's date jumped." },
+    bounds(gap),
     "Refunded {clock_text(refund.time)}, since {refund.verdict.reason}.",
   ]
 
@@ -130,6 +130,13 @@ pub fn explain(sitting: Sitting, interruption: Interruption) -> List<Text> {
     }
 
     lines.push("Question {number(item)} ({item.question.id}) was {outcome}.")
+  }
+
+  if gap.date_jump() is some(jump) {
+    lines.push(
+      "The date moved on by {clock_text(jump)} MORE, which wasn't charged. "
+        + "It was set, or the computer was paused."
+    )
   }
 
   lines

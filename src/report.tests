@@ -161,7 +161,7 @@ fn check_interruption(entry: Entry, ordinal: Int, absence: Absence) {
     :reboot => "lost power"
     :sleep => "asleep"
     :kill => "killed"
-    :freeze => "frozen"
+    :freeze => if absence.date_jump > 0 { "date jumped" } else { "frozen" }
     :quit => "quit"
   })
 
@@ -177,7 +177,11 @@ fn check_interruption(entry: Entry, ordinal: Int, absence: Absence) {
   )
 
   expect entry.lines[3].starts_with("     Refunded {as_clock(absence.uncharged)}, since")
-  expect entry.lines.size == 4 + absence.taken_away.size
+  expect entry.lines.size == 4 + absence.taken_away.size + if absence.date_jump > 0 { 1 } else { 0 }
+  if absence.date_jump > 0 {
+    expect entry.lines[4].contains("moved on by {as_clock(absence.date_jump)} MORE")
+  }
+
   for index, (id, was_locked) in absence.taken_away {
     expect entry.lines[4 + index].contains(
       "({id}) was {if was_locked { "locked" } else { "replaced" }}"

@@ -90,6 +90,7 @@ pub data Absence {
   has_rebooted: Bool,
   is_caught: Bool,  // the date was too early for the uptime
   length: Int,      // as far as the clocks show it
+  date_jump: Int,   // what the date was set ahead by, if that's all that happened
   uncharged: Int,
   taken_away: List<(Text, Bool)>,  // each question's id, and whether it was locked and not replaced
 }
@@ -129,7 +130,10 @@ pub fn Trial.perform(edit self, step: Step) {
     :move_back => @move_by(-1)
     :proceed => @sitting.proceed()
     :close_section => @sitting.close_section()
-    :set_date(trick) => @pass(0, with_trick(@clocks, trick), none)
+    :set_date(trick) => {
+      now = with_trick(@clocks, trick)
+      @pass(0, now, if now.date - @clocks.date > 5s { :freeze } else { none })
+    }
     :kill(seconds) => @pass(seconds, after_running(@clocks, 1s * seconds), :kill)
     :freeze(seconds) =>
       @pass(seconds, after_running(@clocks, 1s * seconds), if seconds > 5 { :freeze } else { none })
@@ -243,6 +247,7 @@ fn Trial.pass(edit self, seconds: Int, now: Reading, cause: Cause?) {
       has_rebooted,
       is_caught,
       length,
+      date_jump: max(by_date - length, 0),
       uncharged: if @sitting.timer.is_running() { length - (@charged() - charged) } else { 0 },
       taken_away: @sitting.sheet.items
         .filter(item => item.status is :locked | :replaced(_) and in_play.has(item.question.id))
