@@ -1,5 +1,5 @@
 import ./gap { Reading }
-import ./samples { after_reboot, after_running, first_reading }
+import ./samples { after_reboot, after_running, after_sleeping, first_reading }
 import ./trial { Absence, Setup, Sighting, Step, Trial, telling_setups, telling_steps }
 
 fn begun() -> Sitting {
@@ -91,6 +91,22 @@ test "a date that was set back is pointed out, however far" {
   date = Moment.from_seconds(each(0, -100_000_000_000))
   sitting.catch_up(Reading { ..after_reboot(first_reading(), 5m), date }, true)
   expect text(sitting).contains("1:00 or more went unrecorded. THE COMPUTER'S CLOCK WAS SET BACK.")
+}
+
+test "a report names the questions that stayed open over a reboot" {
+  // Closing the lid uses up the only spare for hex-1.
+  var sitting = begun()
+  sitting.move_by(1)
+  awake = after_sleeping(first_reading(), 15s)
+  sitting.catch_up(awake, false)
+  sitting.proceed()
+  sitting.move_by(1)
+
+  // The computer was off for a day, and was then told that only its 10 s of uptime had passed.
+  now = Reading { ..after_reboot(awake, 24h), uptime: 10_000, date: awake.date + 10s }
+  sitting.catch_up(now, true)
+  expect text(sitting).contains("Question 1.1 (bin-2) STAYED OPEN")
+    and text(sitting).contains("Question 1.2 (hex-2) STAYED OPEN")
 }
 
 // The rest of this file reads a report as an instructor would, with none of the report's helpers,
