@@ -193,7 +193,12 @@ fn check_interruption(entry: Entry, ordinal: Int, absence: Absence) {
   )
 
   expect entry.lines[3].starts_with("     Refunded {as_clock(absence.uncharged)}, since")
-  expect entry.lines.size == 4 + absence.taken_away.size + if absence.date_jump > 0 { 1 } else { 0 }
+  expect entry.lines.size
+    == 4 + absence.taken_away.size + absence.left_open.size + min(absence.date_jump, 1)
+  for index, id in absence.left_open {
+    expect entry.lines[4 + index].contains("({id}) STAYED OPEN")
+  }
+
   if absence.date_jump > 0 {
     expect entry.lines[4].contains("moved on by {as_clock(absence.date_jump)} MORE")
   }
@@ -248,6 +253,12 @@ fn check_report(setup: Setup, steps: [Step]) {
   for item in student.sitting.sheet.items {
     if student.sightings.get(item.question.id) is some(seen) {
       check_answer(found, item, seen)
+
+      // Whatever gave the student time with a question that wasn't charged, the report points to
+      // it.
+      if seen.hidden > 0 and student.can_answer(item) {
+        expect report.contains("({item.question.id}) STAYED OPEN")
+      }
     } else {
       // The student may have typed anything, even this.
       unquoted = report.lines().filter(line => not line.starts_with("    > ")).join("\n")

@@ -4,6 +4,7 @@
 import ./gap { Reading }
 import ./paper { Cause, Question }
 import ./samples { after_reboot, after_running, after_sleeping, first_reading }
+import ./sheet { Item }
 import ./sitting { Sitting }
 
 type FewSeconds = Int where 0 <= it <= 20
@@ -93,6 +94,7 @@ pub data Absence {
   date_jump: Int,   // what the date was set ahead by, if that's all that happened
   uncharged: Int,
   taken_away: List<(Text, Bool)>,  // each question's id, and whether it was locked and not replaced
+  left_open: List<Text>,  // the ids of seen questions that can still be answered after a reboot
 }
 
 // Times are in milliseconds.
@@ -201,6 +203,12 @@ fn Trial.move_by(edit self, places: Int) {
   @sitting.move_by(places)
 }
 
+// Whether the student has seen the question, and can still change its answer.
+pub fn Trial.can_answer(self, item: Item) -> Bool {
+  @sightings.get(item.question.id)?.section == @sitting.timer.closed.size
+    and item.status is not :locked | :replaced(_)
+}
+
 // Whether the open section has more unfinished questions in play, of some kind, than it has spares.
 fn Trial.lacks_spares(self) -> Bool {
   var spares = Map<(Text, u32), Int>()
@@ -252,6 +260,9 @@ fn Trial.pass(edit self, seconds: Int, now: Reading, cause: Cause?) {
       taken_away: @sitting.sheet.items
         .filter(item => item.status is :locked | :replaced(_) and in_play.has(item.question.id))
         .map(item => (copy item.question.id, item.status is :locked)),
+      left_open: @sitting.sheet.items
+        .filter(item => has_rebooted and @can_answer(item))
+        .map(item => copy item.question.id),
     })
   }
 
