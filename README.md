@@ -51,7 +51,8 @@ virtual machine can be. The report lists that as an interruption, but the jump i
 After a refund or a reboot, the questions that the student has seen in the open section are taken
 out of play. Finished answers, which the student moved on from, are locked and still count. The
 other questions are replaced, and their drafts stay in the report. If there are too few spares for
-that, nothing is refunded, and the questions stay unless the date was caught being set back.
+that, nothing is refunded, and the questions stay unless the date was caught being set back. The
+report names each one that stayed open over a reboot.
 
 ## What's proved
 **Refunds**
@@ -83,7 +84,7 @@ that, nothing is refunded, and the questions stay unless the date was caught bei
 - Every restart during the exam, every sleep of 1 s or more, every freeze of over 5 s and every such
   jump of the date adds an interruption to the account, and none is ever changed or removed. It has
   the cause and the length that the table above gives, both dates, its section, and the questions
-  that it took away.
+  that it took away. After a reboot, it also names exactly the seen questions that stayed open.
 
 **Answers**
 - Only writing to the current question changes an answer. The runner hands out a sitting, or calls

@@ -132,6 +132,14 @@ pub fn explain(sitting: Sitting, interruption: Interruption) -> List<Text> {
     lines.push("Question {number(item)} ({item.question.id}) was {outcome}.")
   }
 
+  for index in interruption.left_open {
+    item = sitting.sheet.items[index]
+    lines.push(
+      "Question {number(item)} ({item.question.id}) STAYED OPEN, as there were too few spares. "
+        + "Only the date vouches for the time spent on it."
+    )
+  }
+
   if gap.date_jump() is some(jump) {
     lines.push(
       "The date moved on by {clock_text(jump)} MORE, which wasn't charged. "

@@ -148,7 +148,8 @@ fn instructions(sitting: Sitting) -> Text {
 
     Up to {clock_text(sitting.policy.allowance)} can be refunded for outages.
     After a refund or a reboot, your finished answers are locked, and the other
-    questions that you've seen are replaced.
+    questions that you've seen are replaced. If there are too few spare questions
+    for that, nothing is refunded.
 
     Press Ctrl-G to begin.
     """

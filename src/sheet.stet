@@ -183,6 +183,19 @@ pub fn Sheet.changed_since(self, earlier: Sheet) -> List<Size> {
   changed
 }
 
+// Returns the indexes of the seen questions, from this section on, that can still be answered.
+pub fn Sheet.exposed(self, first_section: Size) -> List<Size> {
+  claim every index in result { index < @items.size }
+  claim every index, item in @items { result.has(index) == item.is_exposed(first_section) }
+
+  var found = List<Size>()
+  for index, item in @items {
+    if item.is_exposed(first_section) { found.push(index) }
+  }
+
+  found
+}
+
 pub fn Sheet.mark_seen(edit self, index: Size) {
   require index < @items.size and @items[index].place is not none
   claim same_answers(old @items, @items) and @items[index].is_seen()

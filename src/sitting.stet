@@ -18,7 +18,8 @@ pub data Interruption {
   section: Size,  // the one that was open, or that came after the break
   was_on_break: Bool,
   refund: Refund,
-  retired: List<Size>,  // the items that were replaced or locked
+  retired: List<Size>,         // the items that were replaced or locked
+  left_open: List<Size> = [],  // seen items that stayed in play, though only a date gave the length
 }
 
 pub type Sitting {
@@ -284,6 +285,14 @@ pub fn Sitting.catch_up(edit self, now: Reading, is_restart: Bool) {
     }
   }
 
+  // It also names exactly those that stayed in play through a time that the uptime didn't measure.
+  claim every added in @interruptions[old @interruptions.size..] {
+    every index, item in @sheet.items {
+      added.left_open.has(index)
+        == (added.gap.evidence is not :measured and item.is_exposed(@timer.closed.size))
+    }
+  }
+
   // Every restart is in the account.
   claim if is_restart and (old @timer).is_running() {
     @interruptions.size == old @interruptions.size + 1
@@ -357,15 +366,16 @@ fn Sitting.settle(edit self, missed: Gap) {
     @sheet = retired_sheet
   }
 
+  (section, was_on_break) = (@timer.closed.size, @timer.phase is :on_break)
+  @timer.charge(missed.length - granted.time)
   @interruptions.push(Interruption {
     gap: missed,
-    section: @timer.closed.size,
-    was_on_break: @timer.phase is :on_break,
+    section,
+    was_on_break,
     refund: granted,
     retired,
+    left_open: if missed.evidence is :measured { [] } else { @sheet.exposed(@timer.closed.size) },
   })
-
-  @timer.charge(missed.length - granted.time)
 }
 
 // A date can hide part of a gap, so it's trusted only when the spares have run out.
