@@ -45,6 +45,11 @@ pub fn Runner.resume(folder: Path, machine: Machine, take sitting: Sitting) -> R
     last storage.save(_, saved) returned _ and saved == result.sitting
   }
 
+  // The draft is written back at the next mark, so any other text would wipe out a saved answer.
+  claim if result.sitting.current() is some(index) {
+    result.draft == result.sitting.sheet.items[index].answer
+  }
+
   claim if (old sitting).timer.is_running() {
     result.sitting.interruptions.size == (old sitting).interruptions.size + 1
   }
@@ -110,6 +115,12 @@ pub fn Runner.act(edit self, action: Action) {
     if (old @sitting.sheet.items)[index].is_editable() {
       @sitting.sheet.items[index].answer == old @draft
     }
+  }
+
+  // One question's draft is never carried over to another, where it would wipe out the answer.
+  claim if @sitting.current() is some(index) {
+    @draft == @sitting.sheet.items[index].answer
+      or (@draft == old @draft and @sitting == old @sitting)
   }
 
   // No marks are made until the disk works again, so that the wait is recorded as an interruption.

@@ -101,6 +101,15 @@ pub type Sitting {
     }
   }
 
+  // A finished answer goes on counting. It's a draft again only if the student changes its text.
+  claim every method {
+    every index, item in old @sheet.items {
+      if item.status is :answered and @sheet.items[index].answer == item.answer {
+        @sheet.items[index].status is :answered | :locked
+      }
+    }
+  }
+
   // Only the student's own typing changes an answer.
   claim every method except [write] { same_answers(old @sheet.items, @sheet.items) }
 
