@@ -1,19 +1,33 @@
 # Notes
 
 ## Open questions
+- **Should a saved draft count after an outage?** The spec says both that a saved answer is never
+  lost and that exposed questions are replaced. Today the draft stays in the report, but doesn't
+  count. So a student who touches up a finished essay, and closes the lid for 15 s with 10 s left,
+  gets a new question and those 10 s. They could be offered a choice: lock the draft, or take a
+  spare.
 - **Who can read the student's disk?** The spec has students kill the runner, and doesn't have them
   edit its files. So nothing stops a student who reads the questions out of the saved sitting, or
-  puts an older copy of it back. That takes a server, or an account that the student doesn't have.
+  changes an answer in it and mends the checksum, or puts an older copy of it back, which reopens
+  closed sections and may leave no trace. That takes a server, or an account that the student
+  doesn't have.
 - **What if the spares run out?** Then the student keeps the questions and gets no refund. The other
-  choice was to take unanswered questions away, which would cost an honest student their points.
-  So with too few spares, a student who sets the date back while the computer is off does gain time,
+  choice was to take unanswered questions away, which would cost an honest student their points. So
+  with too few spares, a student who sets the date back while the computer is off does gain time,
   and there's no limit to it: a day can be made to look like the seconds that a boot takes. They can
-  also use the spares up on purpose, by rebooting. Only the reboots in the report give it away.
-  Should such a reboot lock the questions instead?
+  also use the spares up on purpose, by closing the lid. One question without a spare keeps every
+  seen question of its section open, and the report marks each with STAYED OPEN. Should such a
+  reboot lock the questions instead?
+- **What if the boot clock stops?** It can while a virtual machine is paused or its host sleeps, and
+  that time is free. If the date then catches up, the report says so, and otherwise nothing shows.
+  Charging the jump, or replacing the questions, would also hit a student whose wrong date was put
+  right. Should it? A student who hibernates and sets the hardware clock back, or restarts the
+  runner in a time namespace, can probably hide time too.
 - **How long was the computer off?** Only its date can say, and the student can set that. So seen
   questions are replaced after every reboot, refund or not, while the spares last. A date that's
-  wrongly ahead is charged, and can close sections for good. The report says which lengths rest on
-  the date.
+  wrongly ahead is charged, and can close sections for good: an hour ends the sample exam. One
+  that's wrongly behind, as with a flat clock battery, costs the refund and reads as set back. The
+  report says which lengths rest on the date.
 - **Is a pulled plug a real outage?** No program can tell it from a power cut, so both are refunded.
   Neither buys time with a question, since no question that was seen stays open after a refund.
 
@@ -22,10 +36,11 @@
 2. A section that has closed never reopens, and its answers never change.
 3. However often the runner is killed, the refunds never add up to more than the exam's allowance.
 4. A replacement question has the same topic and points, and I have never seen it.
-5. Nobody buys thinking time: all the time that the clocks show is charged or refunded, and after a
-   refund no question that was seen before it can be answered. Nor can one after a reboot, while the
-   spares last. No question is seen before its section opens.
-6. The instructor is told of every interruption, and gets every answer that was saved.
+5. Nobody buys thinking time: all the time that the boot clock shows, or the date over a reboot, is
+   charged or refunded, and after a refund no question that was seen before it can be answered. Nor
+   can one after a reboot, while the spares last. No question is seen before its section opens.
+6. The instructor is told of every interruption, and gets every answer that was saved. They're also
+   told of time that only the date shows, and of each seen question that stayed open over a reboot.
 7. I get the refund that the policy allows, unless the spares are too few or the exam would have
    ended anyway. An unfinished question is never locked while a spare fits it.
 

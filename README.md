@@ -14,7 +14,7 @@ Ann takes the folder home and sends it back. The screen lists its keys. The exit
 failure, and 2 for a wrong command line.
 
 **It doesn't protect the folder from its owner.** A student who digs into the file can read the
-questions, and one who keeps a copy can put it back.
+questions or change the answers, and one who keeps a copy can put it back.
 
 ## The exam file
 [sample/exam.json](sample/exam.json) has every field. Times are written like `90s` or `1h30m`.
@@ -46,7 +46,8 @@ Only time that was certainly lost is refunded: the time asleep, or else the gap 
 charged, and runs on through breaks and later sections.
 
 If the date runs over 5 s ahead of the boot clock, it was set, or the computer was paused as a
-virtual machine can be. The report lists that as an interruption, but the jump isn't charged.
+virtual machine can be. That's an interruption too, with the cause `freeze` if it has no other, but
+the jump isn't charged.
 
 After a refund or a reboot, the questions that the student has seen in the open section are taken
 out of play. Finished answers, which the student moved on from, are locked and still count. The
@@ -89,6 +90,9 @@ report names each one that stayed open over a reboot.
 **Answers**
 - Only writing to the current question changes an answer. The runner hands out a sitting, or calls
   an answer saved, only when exactly that has been through a durable save.
+- After a restart or a move, the runner's draft is the current question's own answer, and isn't
+  left over from another.
+- A finished answer stays finished, or is locked, until the student changes its text.
 - The bytes that are saved decode to exactly that sitting.
 
 ### Where the proofs stop
@@ -96,6 +100,8 @@ report names each one that stayed open over a reboot.
   it has synced, and the student not to edit the file.
 - They take the clocks' readings as given. **If the spares are too few, a student who sets the date
   back while the computer is off can gain any amount of time** with the questions that they've seen.
+  **So can one who stops the boot clock, as by pausing a virtual machine.** The account names the
+  questions in the first case. It shows the second only if the date catches up.
 - "Seen" means recorded as seen. Two questions that ask the same thing in other words count as
   different.
 - Nothing is proved about the screen or the report's text.
@@ -104,11 +110,13 @@ report names each one that stayed open over a reboot.
 - That the report holds every answer and every interruption, and no question that wasn't shown. The
   reports of drawn sittings are compared with books that the test keeps. In an answer, a tab becomes
   spaces, and any other control character or direction mark becomes U+FFFD.
-- That all the real time with a question that's still open has been charged, apart from the gain
+- That all the real time with a question that's still open has been charged, apart from the gains
   above. The drawn sittings have kills, quits, freezes, sleep, reboots, other computers, moved dates
   and missing spares.
 - That the screen shows what the runner hands it, and takes no key after a deadline or an outage.
-- That the runner reads the right clocks and ids, and marks the time about once a second.
+  That no title hides the countdown.
+- That the runner reads the right clocks and ids, and marks the time about once a second. That a
+  slow save of under 5 s isn't taken for a freeze.
 - That a saved sitting reads back after kills, power cuts and disk faults. Power cuts, reboots and
   sleep are simulated. Kills and freezes are also real, in test/interruptions.py.
 - That the times, the extensions and the policy are the exam file's, and refusing two questions
