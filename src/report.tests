@@ -166,6 +166,11 @@ fn check_answer(report: [Entry], item: Item, seen: Sighting) {
   expect entry.heading.starts_with(
     if item.status is :replaced(_) { "Replaced questions" } else { "Section {seen.section + 1}:" }
   )
+
+  // Whatever happened, what the student wrote is there to be marked.
+  if not seen.typed.is_blank() {
+    expect entry.heading.starts_with("Section {seen.section + 1}:")
+  }
 }
 
 fn check_interruption(entry: Entry, ordinal: Int, absence: Absence) {

@@ -79,6 +79,15 @@ pub spec fn same_answers(before: [Item], after: [Item]) -> Bool {
     and every index in 0..before.size { after[index].answer == before[index].answer }
 }
 
+// Whether each answer that counted still does, unless it's now blank.
+pub spec fn answers_still_count(before: [Item], after: [Item]) -> Bool {
+  before.size == after.size and every index in 0..before.size {
+    if before[index].status is not :replaced(_) and after[index].status is :replaced(_) {
+      after[index].answer.is_blank()
+    }
+  }
+}
+
 // Whether none of the items that have been seen has the question's id or its text.
 pub spec fn is_new_to(items: [Item], question: Question) -> Bool {
   every item in items {

@@ -6,7 +6,8 @@ import ./millis { Millis }
 import ./paper { Paper, Policy, all_differ }
 import ./refund { Refund }
 import ./sheet {
-  Item, Sheet, follows, has_enough_spares, is_new_to, is_retired_fairly, same_answers,
+  Item, Sheet, answers_still_count, follows, has_enough_spares, is_new_to, is_retired_fairly,
+  same_answers,
 }
 import ./timer { Timer }
 
@@ -109,6 +110,9 @@ pub type Sitting {
       }
     }
   }
+
+  // An answer that's kept but not marked is lost, so nothing takes one out of its section.
+  claim every method { answers_still_count(old @sheet.items, @sheet.items) }
 
   // Only the student's own typing changes an answer.
   claim every method except [write] { same_answers(old @sheet.items, @sheet.items) }
