@@ -93,7 +93,11 @@ test "an essay that was touched up just before an outage counts" {
   expect student.sees("The exam is over")
 
   text = report_text()
-  expect not text.contains("Replaced questions") and text.contains("\n  2.1 disk-1 (")
+  expect not text.contains("Replaced questions")
+  expect text.contains(
+    "\n  2.1 disk-1 (disks, 10 points, a draft that was locked after an interruption)"
+  )
+  expect text.contains("A spare was offered, and wasn't taken.")
   expect text.contains("already written?\n    > The cache was not synced.\n")
   expect not text.contains("disk-2") and not text.contains("Why is a file saved")
 }

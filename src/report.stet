@@ -72,6 +72,7 @@ fn question_lines(sitting: Sitting, item: Item) -> List<Text> {
   question = item.question
   note = match item.status {
     :locked => ", locked after an interruption"
+    :offered(_) => ", a draft that was locked after an interruption"
     :replaced(by) => ", replaced by {name(sitting.sheet.items[by])}"
     :unseen | :open | :answered => ""
   }
@@ -123,13 +124,7 @@ pub fn explain(sitting: Sitting, interruption: Interruption) -> List<Text> {
 
   for index in interruption.retired {
     item = sitting.sheet.items[index]
-    outcome = if item.status is :replaced(by) {
-      "replaced by {name(sitting.sheet.items[by])}"
-    } else {
-      "locked as it stood"
-    }
-
-    lines.push("Question {number(item)} ({item.question.id}) was {outcome}.")
+    lines.push("Question {number(item)} ({item.question.id}) was {outcome(sitting, item)}.")
   }
 
   for index in interruption.left_open {
@@ -148,6 +143,16 @@ pub fn explain(sitting: Sitting, interruption: Interruption) -> List<Text> {
   }
 
   lines
+}
+
+// Says what has become of a question that an interruption took out of play.
+fn outcome(sitting: Sitting, item: Item) -> Text {
+  match item.status {
+    :replaced(by) => "replaced by {name(sitting.sheet.items[by])}"
+    :offered(_) if item.is_in(sitting.timer.closed.size) => "locked as a draft, which counts. A spare is set aside and offered for it, and hasn't been taken"
+    :offered(_) => "locked as a draft, which counts. A spare was offered, and wasn't taken"
+    else => "locked as it stood"
+  }
 }
 
 table describe(cause: Cause) -> Str {

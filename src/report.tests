@@ -13,7 +13,6 @@ test "a report has the answers, and accounts for each interruption" {
   var sitting = begun()
   sitting.write("1101")
   sitting.move_by(1)
-  sitting.write("4")
   rebooted = after_reboot(first_reading(), 2m)
   sitting.catch_up(rebooted, true)
   sitting.proceed()
@@ -51,7 +50,7 @@ test "a report has the answers, and accounts for each interruption" {
 
       1.2 hex-1 (hex, 3 points, replaced by hex-2)
         Write 0x2F in decimal.
-        > 4
+        (no answer)
 
     Interruptions: 2
 
@@ -162,7 +161,8 @@ fn check_answer(report: [Entry], item: Item, seen: Sighting) {
 
   expect entry.lines[1..] == ["    {question.text}"] + as_quoted(seen.typed)
   expect entry.lines[0].contains("({question.topic}, {question.points} points")
-  expect entry.lines[0].contains("locked") == (item.status is :locked)
+  expect entry.lines[0].contains("locked") == (item.status is :locked | :offered(_))
+  expect entry.lines[0].contains("draft") == (item.status is :offered(_))
   expect entry.heading.starts_with(
     if item.status is :replaced(_) { "Replaced questions" } else { "Section {seen.section + 1}:" }
   )
@@ -208,10 +208,13 @@ fn check_interruption(entry: Entry, ordinal: Int, absence: Absence) {
     expect entry.lines[4].contains("moved on by {as_clock(absence.date_jump)} MORE")
   }
 
-  for index, (id, was_locked) in absence.taken_away {
-    expect entry.lines[4 + index].contains(
-      "({id}) was {if was_locked { "locked" } else { "replaced" }}"
-    )
+  for index, (id, status) in absence.taken_away {
+    line = entry.lines[4 + index]
+    expect line.contains("({id}) was {if status is :replaced(_) { "replaced" } else { "locked" }}")
+    expect line.contains("offered") == (status is :offered(_))
+    expect line.contains("n't taken")
+      or line.contains("n't been taken")
+      or status is not :offered(_)
   }
 }
 
@@ -294,13 +297,13 @@ test "a report holds all that happened in any short run of steps" {
   }
 }
 
-test "a report keeps whatever is typed, even in a question that's then replaced" (
+test "a report keeps whatever is typed, even in a question that's then taken away" (
   answer: Text,
-  is_replaced: Bool,
+  is_taken_away: Bool,
 ) {
   check_report(telling_setups()[0], [
     :type_more(answer),
-    :close_lid(if is_replaced { 60 } else { 0 }),
+    :close_lid(if is_taken_away { 60 } else { 0 }),
   ])
 }
 

@@ -56,7 +56,7 @@ test "a closed lid is noticed before the next key, and the draft stays with its 
   runner.act(:proceed)
   on_disk = storage.load("desk")
   expect on_disk.interruptions[0].gap.cause is :sleep and on_disk.refunded() == 60_000
-  expect on_disk.sheet.items[0].answer == "11" and on_disk.current() == 3 and runner.draft == ""
+  expect on_disk.sheet.items[0].answer == "11" and on_disk.current() == 0 and runner.draft == "11"
 }
 
 test "a key that closes one section can't close the next" {

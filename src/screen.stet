@@ -163,13 +163,16 @@ fn show_question(sitting: Sitting, index: Size) {
   ui.label("Question {place.position + 1} of {count}, {points}", style: bold)
   ui.scroll("question {index}", takes_focus: false, () => {
     ui.text(item.question.text)
-    if item.status is :locked { ui.panel("Your answer", () => ui.text(item.answer)) }
+    if not item.is_editable() { ui.panel("Your answer", () => ui.text(item.answer)) }
   })
 }
 
 fn Screen.show_answer(edit self, index: Size) {
   status = @runner.saved()?.sheet.items[index].status else panic("a question's page is saved")
   if status is :locked { return ui.label("Saved, and locked after an interruption") }
+  if status is :offered(_) {
+    return ui.label("This draft was locked after an interruption, and it counts.")
+  }
 
   ui.panel("Your answer", () => {
     _ = ui.text_input("answer {index}", edit @runner.draft, max_rows: 10, submits_on_enter: false)

@@ -102,7 +102,7 @@ test "a long title hides neither the countdown nor the warning about closing" wi
   })
 }
 
-test "after a power cut the time is refunded and the question is replaced" with scenarios {
+test "after a power cut the time is refunded and the answers are locked" with scenarios {
   with_sitting(() => {
     student = begin()
     press(student, "1101\t", "Write 0x2F")
@@ -113,11 +113,11 @@ test "after a power cut the time is refunded and the question is replaced" with 
     move_clock(2m)
     write_file(boot_id, "second")
 
-    resumed = sit("Question 1.2 (hex-1) was replaced")
+    resumed = sit("Question 1.2 (hex-1) was locked as a draft")
     expect shown(resumed).contains("Refunded 1:55") and not shown(resumed).contains("Write")
-    press(resumed, go_on, "Write 0x3C")
-    expect shown(resumed).contains("9:5") and shown(resumed).contains("No answer yet")
-    press(resumed, "\tzzz", "locked after an interruption")
+    press(resumed, go_on, "Write 0x2F")
+    expect shown(resumed).contains("9:5") and shown(resumed).contains("it counts")
+    press(resumed, "\tzzz", "Saved, and locked after an interruption")
     wait(2s)
     expect report_text().contains("> 1101\n") and report_text().contains("> 4\n")
   })

@@ -4,32 +4,40 @@ import ./paper { Paper, Question }
 
 pub type Status =
   | unseen
-  | open                // seen, and blank or still being typed
-  | answered            // the student wrote something and moved on
-  | locked              // the answer stands, and can't be changed
-  | replaced(by: Size)  // by the item at that index
+  | open                  // seen, and blank or still being typed
+  | answered              // the student wrote something and moved on
+  | locked                // the answer stands, and can't be changed
+  | replaced(by: Size)    // by the item at that index
+  | offered(spare: Size)  // a locked draft, which counts unless the student takes that spare
 
 // Where a question appears. Both count from 0.
 pub data Place { section: Size, position: Size }
 
-// A spare has no place until it's used.
-pub data Item { question: Question, place: Place?, status: Status = :unseen, answer: Text = "" }
+pub data Item {
+  question: Question,
+  place: Place?,  // a spare has none until it's used
+  status: Status = :unseen,
+  answer: Text = "",
+  set_aside_for: Size? = none,  // the draft that this spare was offered for, taken or not
+}
 
 // Other claims are worded with these four, so each has a claim that says it another way.
 pub fn Item.is_seen(self) -> Bool {
-  claim result == (@status is :open | :answered | :locked | :replaced(_))
+  claim result == (@status is :open | :answered | :locked | :replaced(_) | :offered(_))
 
   @status is not :unseen
 }
 
 pub fn Item.is_editable(self) -> Bool {
-  claim result == (@status is not :unseen | :locked | :replaced(_))
+  claim result == (@status is not :unseen | :locked | :replaced(_) | :offered(_))
 
   @status is :open | :answered
 }
 
 pub fn Item.is_in(self, section: Size) -> Bool {
-  claim result == (@place?.section == section and @status is :unseen | :open | :answered | :locked)
+  claim result
+    == (@place?.section == section
+      and @status is :unseen | :open | :answered | :locked | :offered(_))
 
   @place is some(place) and place.section == section and @status is not :replaced(_)
 }
@@ -56,6 +64,24 @@ pub type Sheet { pub readonly items: List<Item> }
     }
   }
 
+  // While a draft counts, the spare that's offered for it has no place, so it has never been shown.
+  claim every index, item in @items {
+    if item.status is :offered(spare) {
+      spare < @items.size
+        and @items[spare].place is none
+        and @items[spare].set_aside_for == index
+        and @items[spare].question.topic == item.question.topic
+        and @items[spare].question.points == item.question.points
+    }
+  }
+
+  // A spare that was set aside serves no other question.
+  claim every index, item in @items {
+    if item.status is :replaced(by) and @items.get(by)?.set_aside_for is some(draft) {
+      draft == index
+    }
+  }
+
   claim every method { follows(old @items, @items) }
 
 pub Sheet is Bytes
@@ -67,10 +93,23 @@ pub spec fn follows(before: [Item], after: [Item]) -> Bool {
       and (before[index].place is none or after[index].place == before[index].place)
       and (before[index].status is :unseen or after[index].status is not :unseen)
       and (before[index].status is not :locked | :replaced(_) or after[index] == before[index])
+      and (before[index].set_aside_for is none
+        or after[index].set_aside_for == before[index].set_aside_for)
+      and keeps_offer(before[index], after[index])
       and if after[index].status is :replaced(by) and before[index].status is not :replaced(_) {
         // The student had never seen the replacement.
         by < before.size and before[by].status is :unseen and before[by].place is none
       }
+  }
+}
+
+// A draft that has an offer never changes, and can give way only to the spare that was offered.
+spec fn keeps_offer(before: Item, after: Item) -> Bool {
+  if before.status is :offered(spare) {
+    after.answer == before.answer
+      and (after.status == before.status or after.status == :replaced(spare))
+  } else {
+    true
   }
 }
 
@@ -99,6 +138,7 @@ pub spec fn is_new_to(items: [Item], question: Question) -> Bool {
 // Whether the item is a spare that's still in the pool, and could stand in for the question.
 pub spec fn is_spare_for(item: Item, question: Question) -> Bool {
   item.place is none
+    and item.set_aside_for is none
     and item.question.topic == question.topic
     and item.question.points == question.points
 }
@@ -122,8 +162,9 @@ pub spec fn has_enough_spares(items: [Item], first_section: Size) -> Bool {
   every item in items { spares_over(items, item.question, first_section) >= 0 }
 }
 
-// When the exposed questions are taken away, a finished answer is locked, and any other question is
-// replaced unless no spare that fits it is left in `items`. The rest are left alone.
+// When the exposed questions are taken away, a finished answer is locked. A blank question is
+// replaced and a draft is offered a spare, unless none that fits is left in `items`. The rest are
+// left alone.
 pub spec fn is_retired_fairly(
   before: Item,
   after: Item,
@@ -132,8 +173,12 @@ pub spec fn is_retired_fairly(
 ) -> Bool {
   if not before.is_exposed(first_section) { return after.status == before.status }
   if before.status is :answered { return after.status is :locked }
-  after.status is :replaced(_)
-    or (after.status is :locked and every item in items { not is_spare_for(item, before.question) })
+  match after.status {
+    :replaced(_) => before.answer.is_blank()
+    :offered(_) => not before.answer.is_blank()
+    :locked => every item in items { not is_spare_for(item, before.question) }
+    :unseen | :open | :answered => false
+  }
 }
 
 pub spec fn Sheet.questions(self) -> [Question] { @items.map(item => item.question) }
@@ -235,8 +280,8 @@ pub fn Sheet.put_down(edit self, index: Size) {
 }
 
 // Makes sure that no question that was seen, from this section on, can be answered any more. One
-// that's answered is locked, and any other is replaced. Returns false if one of those had to be
-// locked instead, for lack of a spare.
+// that's answered is locked, and any other gets a spare. Returns false if one of those had to be
+// locked without one.
 pub fn Sheet.retire_exposed(edit self, first_section: Size) -> Bool {
   claim same_answers(old @items, @items)
   claim every item in @items { not item.is_exposed(first_section) }
@@ -279,21 +324,30 @@ pub fn Sheet.retire_exposed(edit self, first_section: Size) -> Bool {
     }
 
     if not @items[index].is_exposed(first_section) { continue }
-    if @items[index].status is :open and not @replace(index) { had_spares = false }
+    if @items[index].status is :open and not @assign_spare(index) { had_spares = false }
     if @items[index].is_editable() { @items[index].status = :locked }
   }
 
   had_spares
 }
 
-fn Sheet.replace(edit self, index: Size) -> Bool {
+// A blank question is replaced at once. A draft is the student's to keep or to give up.
+fn Sheet.assign_spare(edit self, index: Size) -> Bool {
   require index < @items.size and @items[index].is_editable()
 
   exposed = @items[index]
   spare = @items.find_where(
-    item => item.place is none and item.question.can_replace(exposed.question)
+    item => item.place is none
+      and item.set_aside_for is none
+      and item.question.can_replace(exposed.question)
   ) else return false
-  @items[spare].place = @items[index].place
-  @items[index].status = :replaced(spare)
+  if @items[index].answer.is_blank() {
+    @items[spare].place = @items[index].place
+    @items[index].status = :replaced(spare)
+  } else {
+    @items[spare].set_aside_for = index
+    @items[index].status = :offered(spare)
+  }
+
   true
 }

@@ -15,7 +15,7 @@ test "a question that was seen is replaced in its place, and one that wasn't is 
   expect ids_in(sheet, 0) == ["bin-2", "hex-1"] and ids_in(sheet, 1) == ["disk-1"]
 }
 
-test "a finished answer is locked, and a draft is kept with its replaced question" {
+test "a finished answer is locked, and so is a draft, with a spare set aside" {
   var sheet = sample_sheet()
   sheet.mark_seen(0)
   sheet.write(0, "1101")
@@ -24,8 +24,8 @@ test "a finished answer is locked, and a draft is kept with its replaced questio
   sheet.write(1, "4")
   expect sheet.retire_exposed(0)
   expect sheet.items[0].status is :locked and sheet.items[0].answer == "1101"
-  expect sheet.items[1].status == :replaced(5) and sheet.items[1].answer == "4"
-  expect sheet.items[5].answer == ""
+  expect sheet.items[1].status == :offered(5) and sheet.items[1].answer == "4"
+  expect sheet.items[5].answer == "" and ids_in(sheet, 0) == ["bin-1", "hex-1"]
 }
 
 test "moving on from a blank question doesn't answer it" {

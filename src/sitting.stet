@@ -98,7 +98,7 @@ pub type Sitting {
   // Nor does anything else lock or replace a question.
   claim every method except [catch_up, settle] {
     every index, item in @sheet.items {
-      if item.status is :locked | :replaced(_) { item == (old @sheet.items)[index] }
+      if item.status is :locked | :replaced(_) | :offered(_) { item == (old @sheet.items)[index] }
     }
   }
 
@@ -284,7 +284,7 @@ pub fn Sitting.catch_up(edit self, now: Reading, is_restart: Bool) {
       }
   }
 
-  // An unfinished question is locked only if a clock was set back.
+  // An unfinished question is locked with no offer only if a clock was set back.
   claim every index, item in old @sheet.items {
     if item.status is :open and @sheet.items[index].status is :locked {
       old @mark is some(last) and is_set_back(last.reading, now)

@@ -81,7 +81,6 @@ test "a power cut is refunded, less the time that may have been worked" {
   var sitting = begun()
   sitting.write("1101")
   sitting.move_by(1)
-  sitting.write("4")
   sitting.reboot(2m)
   expect sitting.last_refund() == Refund { time: 115_000, verdict: :granted }
   expect sitting.timer.time_left() == 595_000 and sitting.interruptions[0].retired == [0, 1]
@@ -203,7 +202,7 @@ fn check_thinking_time(setup: Setup, steps: [Step]) {
       // All the real time with a question that can still be answered has been charged.
       if sighting is some(seen)
           and seen.section >= sitting.timer.closed.size
-          and item.status is not :locked | :replaced(_) {
+          and item.status is not :locked | :replaced(_) | :offered(_) {
         thought = student.time - seen.time - seen.hidden
         expect thought <= student.charged() - seen.charged
         expect thought

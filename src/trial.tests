@@ -4,7 +4,7 @@
 import ./gap { Reading }
 import ./paper { Cause, Question }
 import ./samples { after_reboot, after_running, after_sleeping, first_reading }
-import ./sheet { Item }
+import ./sheet { Item, Status }
 import ./sitting { Sitting }
 
 type FewSeconds = Int where 0 <= it <= 20
@@ -93,7 +93,7 @@ pub data Absence {
   length: Int,      // as far as the clocks show it
   date_jump: Int,   // what the date was set ahead by, if that's all that happened
   uncharged: Int,
-  taken_away: List<(Text, Bool)>,  // each question's id, and whether it was locked and not replaced
+  taken_away: List<(Text, Status)>,  // each question's id, and what became of it then
   left_open: List<Text>,  // the ids of seen questions that can still be answered after a reboot
 }
 
@@ -187,7 +187,7 @@ fn Trial.type_more(edit self, text: Str) {
   index = @sitting.current() else return
   item = @sitting.sheet.items[index]
   @sitting.write(item.answer + text)
-  if item.status is :locked { return }
+  if item.status is :locked | :offered(_) { return }
 
   edit sighting = @sightings.get(item.question.id) else panic("it was seen")
   sighting.typed += text
@@ -206,7 +206,7 @@ fn Trial.move_by(edit self, places: Int) {
 // Whether the student has seen the question, and can still change its answer.
 pub fn Trial.can_answer(self, item: Item) -> Bool {
   @sightings.get(item.question.id)?.section == @sitting.timer.closed.size
-    and item.status is not :locked | :replaced(_)
+    and item.status is not :locked | :replaced(_) | :offered(_)
 }
 
 // Whether the open section has more unfinished questions in play, of some kind, than it has spares.
@@ -214,11 +214,11 @@ fn Trial.lacks_spares(self) -> Bool {
   var spares = Map<(Text, u32), Int>()
   for item in @sitting.sheet.items {
     edit count = spares.get_or_insert((item.question.topic, item.question.points), 0)
-    if item.place is none { count += 1 }
+    if item.place is none and item.set_aside_for is none { count += 1 }
     if @sightings.get(item.question.id) is some(seen)
         and seen.section == @sitting.timer.closed.size
         and not seen.is_finished
-        and item.status is not :locked | :replaced(_) {
+        and item.status is not :locked | :replaced(_) | :offered(_) {
       count -= 1
     }
   }
@@ -258,8 +258,11 @@ fn Trial.pass(edit self, seconds: Int, now: Reading, cause: Cause?) {
       date_jump: max(by_date - length, 0),
       uncharged: if @sitting.timer.is_running() { length - (@charged() - charged) } else { 0 },
       taken_away: @sitting.sheet.items
-        .filter(item => item.status is :locked | :replaced(_) and in_play.has(item.question.id))
-        .map(item => (copy item.question.id, item.status is :locked)),
+        .filter(
+          item => item.status is :locked | :replaced(_) | :offered(_)
+            and in_play.has(item.question.id)
+        )
+        .map(item => (copy item.question.id, item.status)),
       left_open: @sitting.sheet.items
         .filter(item => has_rebooted and @can_answer(item))
         .map(item => copy item.question.id),
