@@ -167,13 +167,18 @@ fn check_answer(report: [Entry], item: Item, seen: Sighting) {
     if item.status is :replaced(_) { "Replaced questions" } else { "Section {seen.section + 1}:" }
   )
 
-  // Whatever happened, what the student wrote is there to be marked.
+  // Whatever happened, what the student wrote is there to be marked, unless they gave it up.
   if not seen.typed.is_blank() {
-    expect entry.heading.starts_with("Section {seen.section + 1}:")
+    expect entry.heading.starts_with("Section {seen.section + 1}:") == not seen.is_given_up
   }
 }
 
-fn check_interruption(entry: Entry, ordinal: Int, absence: Absence) {
+fn check_interruption(
+  entry: Entry,
+  ordinal: Int,
+  absence: Absence,
+  sightings: Map<Text, Sighting>,
+) {
   (from, to) = (to_the_second(absence.from), to_the_second(absence.to))
   place = if absence.was_on_break { "the break before section" } else { "section" }
   expect entry.lines[0] == "  {ordinal}. {from} to {to}, in {place} {absence.section + 1}"
@@ -212,9 +217,10 @@ fn check_interruption(entry: Entry, ordinal: Int, absence: Absence) {
     line = entry.lines[4 + index]
     expect line.contains("({id}) was {if status is :replaced(_) { "replaced" } else { "locked" }}")
     expect line.contains("offered") == (status is :offered(_))
-    expect line.contains("n't taken")
-      or line.contains("n't been taken")
-      or status is not :offered(_)
+    if status is :offered(_) {
+      is_taken = sightings.get(id)?.is_given_up == true
+      expect line.contains("was taken") == is_taken and line.contains("counts") == not is_taken
+    }
   }
 }
 
@@ -277,7 +283,9 @@ fn check_report(setup: Setup, steps: [Step]) {
   account = found.filter(entry => entry.heading.starts_with("Interruptions"))
   expect report.contains("\nInterruptions: {student.absences.size}\n")
     and account.size == student.absences.size
-  for index, absence in student.absences { check_interruption(account[index], index + 1, absence) }
+  for index, absence in student.absences {
+    check_interruption(account[index], index + 1, absence, student.sightings)
+  }
 
   refunded = student.absences.sum(absence => absence.uncharged)
   expect report.contains("\nRefunded: {as_clock(refunded)} of 10:00\n")
@@ -294,6 +302,16 @@ test "a report holds all that happened in any short run of steps" {
   (setup, first) = (each(telling_setups()), each(steps))
   for second in steps {
     for third in steps { check_report(setup, [first, second, third]) }
+  }
+}
+
+test "a report holds all that happened after a spare was offered" {
+  steps = telling_steps()
+  (setup, first) = (each(telling_setups()), each(steps))
+  for second in steps {
+    for third in steps {
+      check_report(setup, [:type_more("x"), :close_lid(30), first, second, third])
+    }
   }
 }
 

@@ -3,7 +3,7 @@
 import ./gap { max_silence }
 import ./machine { Machine }
 import ./millis { Millis }
-import ./sheet { follows }
+import ./sheet { answers_still_count, follows }
 import ./sitting { Sitting }
 import ./storage
 
@@ -13,7 +13,7 @@ const mark_interval = 1000
 // freeze.
 const max_mark_interval = max_silence - 250
 
-pub type Action = mark | proceed | move_by(Int) | close_section | quit
+pub type Action = mark | proceed | move_by(Int) | take_spare | close_section | quit
 
 pub type Runner {
   folder: Path,
@@ -117,6 +117,10 @@ pub fn Runner.act(edit self, action: Action) {
     }
   }
 
+  claim if action is not :take_spare {
+    answers_still_count(old @sitting.sheet.items, @sitting.sheet.items)
+  }
+
   // One question's draft is never carried over to another, where it would wipe out the answer.
   claim if @sitting.current() is some(index) {
     @draft == @sitting.sheet.items[index].answer
@@ -137,6 +141,7 @@ pub fn Runner.act(edit self, action: Action) {
       :mark => {}
       :proceed => @sitting.proceed()
       :move_by(places) => @sitting.move_by(places)
+      :take_spare => @sitting.take_spare()
       :close_section => @sitting.close_section()
       :quit => @sitting.quit()
     }

@@ -279,6 +279,17 @@ pub fn Sheet.put_down(edit self, index: Size) {
   }
 }
 
+// Puts the spare that was offered for a draft in its place, and returns the spare's index.
+pub fn Sheet.take_spare(edit self, index: Size) -> Size {
+  require index < @items.size and @items[index].status is :offered(_)
+  claim same_answers(old @items, @items) and @items[index].status == :replaced(result)
+
+  :offered(spare) = @items[index].status else panic("a spare is offered")
+  @items[spare].place = @items[index].place
+  @items[index].status = :replaced(spare)
+  spare
+}
+
 // Makes sure that no question that was seen, from this section on, can be answered any more. One
 // that's answered is locked, and any other gets a spare. Returns false if one of those had to be
 // locked without one.

@@ -67,11 +67,11 @@ pub type Sitting {
     }
   }
 
-  // A closed section never reopens, and its answers never change.
+  // A closed section never reopens, and its answers never change or stop counting.
   claim every method {
     @timer.closed.size >= old @timer.closed.size and every index, item in old @sheet.items {
       if item.place is some(place) and place.section < old @timer.closed.size {
-        @sheet.items[index].answer == item.answer
+        @sheet.items[index].answer == item.answer and @sheet.items[index].status == item.status
       }
     }
   }
@@ -95,8 +95,8 @@ pub type Sitting {
       and @interruptions == old @interruptions
   }
 
-  // Nor does anything else lock or replace a question.
-  claim every method except [catch_up, settle] {
+  // Nor does anything else lock or replace a question, unless the student takes a spare.
+  claim every method except [catch_up, settle, take_spare] {
     every index, item in @sheet.items {
       if item.status is :locked | :replaced(_) | :offered(_) { item == (old @sheet.items)[index] }
     }
@@ -111,8 +111,8 @@ pub type Sitting {
     }
   }
 
-  // An answer that's kept but not marked is lost, so nothing takes one out of its section.
-  claim every method { answers_still_count(old @sheet.items, @sheet.items) }
+  // An answer that's kept but not marked is lost, so only the student can give one up.
+  claim every method except [take_spare] { answers_still_count(old @sheet.items, @sheet.items) }
 
   // Only the student's own typing changes an answer.
   claim every method except [write] { same_answers(old @sheet.items, @sheet.items) }
@@ -195,6 +195,27 @@ pub fn Sitting.write(edit self, answer: Str) {
   if @sheet.items[index].is_editable() and @sheet.items[index].answer != answer {
     @sheet.write(index, answer)
   }
+}
+
+// Gives up the current question's draft and shows the spare, if one is offered for it.
+pub fn Sitting.take_spare(edit self) {
+  claim if (old self).current() is some(index)
+      and (old @sheet.items)[index].status is :offered(spare) {
+    @sheet.items[index].status == :replaced(spare)
+      and @current() == spare
+      and @sheet.items[spare].status is :open
+      and every other, item in old @sheet.items {
+        other == index or other == spare or @sheet.items[other] == item
+      }
+  } else {
+    self == old self
+  }
+
+  index = @current() else return
+  if @sheet.items[index].status is not :offered(_) { return }
+  spare = @sheet.take_spare(index)
+  @sheet.mark_seen(spare)
+  @cursor = spare
 }
 
 pub fn Sitting.close_section(edit self) { @timer.close_section() }

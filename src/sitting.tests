@@ -93,6 +93,24 @@ test "a power cut is refunded, less the time that may have been worked" {
   expect sitting.current_id() == "bin-1" and sitting.sheet.items[0].answer == "1101"
 }
 
+test "a draft can be given up for its spare once, and only while its section is open" {
+  var sitting = begun()
+  sitting.write("11")
+  sitting.close_lid(20s)
+
+  var closed = copy sitting
+  if each(true, false) { closed.close_section() } else { closed.work(10m) }
+  closed.take_spare()
+  expect closed.sheet == sitting.sheet
+
+  sitting.take_spare()
+  expect sitting.current_id() == "bin-2" and sitting.sheet.items[3].answer == ""
+  expect sitting.sheet.items[0].status == :replaced(3) and sitting.sheet.items[0].answer == "11"
+  taken = sitting
+  sitting.take_spare()
+  expect sitting == taken
+}
+
 test "a kill is charged in full, and doesn't get the student another question" {
   var sitting = begun()
   sitting.kill(2m)
@@ -235,5 +253,15 @@ test "no short run of steps buys thinking time" {
   (setup, first) = (each(telling_setups()), each(steps))
   for second in steps {
     for third in steps { check_thinking_time(setup, [first, second, third]) }
+  }
+}
+
+test "no short run of steps after an offer buys thinking time" {
+  steps = telling_steps()
+  (setup, first) = (each(telling_setups()), each(steps))
+  for second in steps {
+    for third in steps {
+      check_thinking_time(setup, [:type_more("x"), :close_lid(30), first, second, third])
+    }
   }
 }

@@ -30,6 +30,7 @@ pub type Step =
   | move_on
   | move_back
   | proceed
+  | take_spare
   | close_section
   | set_date(Trick)
   | kill(Seconds)
@@ -44,6 +45,7 @@ pub fn telling_steps() -> List<Step> {
     :type_more("x"),
     :move_on,
     :proceed,
+    :take_spare,
     :close_section,
     :set_date(:ahead(100)),
     :kill(30),
@@ -79,6 +81,7 @@ pub data Sighting {
   hidden: Int = 0,  // the time since then that a date hid, while the spares were too few
   typed: Text = "",
   is_finished: Bool = false,
+  is_given_up: Bool = false,
 }
 
 // A time when the runner wasn't marking time.
@@ -131,6 +134,7 @@ pub fn Trial.perform(edit self, step: Step) {
     :move_on => @move_by(1)
     :move_back => @move_by(-1)
     :proceed => @sitting.proceed()
+    :take_spare => @take_spare()
     :close_section => @sitting.close_section()
     :set_date(trick) => {
       now = with_trick(@clocks, trick)
@@ -201,6 +205,15 @@ fn Trial.move_by(edit self, places: Int) {
   }
 
   @sitting.move_by(places)
+}
+
+fn Trial.take_spare(edit self) {
+  if @sitting.current() is some(index) and @sitting.sheet.items[index].status is :offered(_) {
+    edit draft = @sightings.get(@sitting.sheet.items[index].question.id) else panic("it was seen")
+    draft.is_given_up = true
+  }
+
+  @sitting.take_spare()
 }
 
 // Whether the student has seen the question, and can still change its answer.
