@@ -5,7 +5,7 @@ import tasks
 import unix { FakeProcess, Process }
 import extra/term_ui as ui
 import ./machine { Machine }
-import ./paper { Paper }
+import ./paper { Paper, Question, Section }
 import ./report
 import ./runner { Runner }
 import ./samples
@@ -16,6 +16,11 @@ import ./storage
 const boot_id = "/proc/sys/kernel/random/boot_id"
 const go_on = "\x07"
 const close_section = "\x18\x19"
+const ask = "\x0e"
+const confirm = "\x19"
+const back = "\x1b[Z"
+const offer = "Press Ctrl-N"
+const warning = "The draft will stop counting"
 
 fn disk_with_boot_id() -> FakeDisk {
   var disk = FakeDisk.new()
@@ -55,7 +60,8 @@ fn Student.press(edit self, keys: Str) {
     @session.render((edit provider) => with ui.View = edit provider { @screen.show() }).text()
 }
 
-fn Student.sees(self, text: Str) -> Bool { @shown.contains(text) }
+// A sentence may be wrapped anywhere.
+fn Student.sees(self, text: Str) -> Bool { @shown.words().list().join(" ").contains(text) }
 
 fn Student.wait(edit self, time: Duration) {
   end = Clock.monotonic() + time
@@ -71,6 +77,9 @@ fn Student.close_lid(edit self, time: Duration) {
 }
 
 fn report_text() -> Text { report.text(storage.load("desk")) }
+
+// The part of the report that's marked.
+fn counted() -> Text { report_text().cut_text("Replaced questions").0 }
 
 // Bo finishes the essay, and touches it up with 0:10 left. Then the lid closes.
 fn interrupted_essay() -> Student {
@@ -88,8 +97,9 @@ fn interrupted_essay() -> Student {
 
 test "an essay that was touched up just before an outage counts" {
   var student = interrupted_essay()
-  student.press(each("", go_on))
+  student.press(each("", go_on, go_on + ask))
   student.wait(10s)
+  student.press(confirm)
   expect student.sees("The exam is over")
 
   text = report_text()
@@ -100,4 +110,135 @@ test "an essay that was touched up just before an outage counts" {
   expect text.contains("A spare was offered, and wasn't taken.")
   expect text.contains("already written?\n    > The cache was not synced.\n")
   expect not text.contains("disk-2") and not text.contains("Why is a file saved")
+}
+
+fn offered_a_spare() -> Student {
+  var student = begin()
+  student.press("11")
+  student.close_lid(20s)
+  expect student.sees("Refunded 0:20")
+    and student.sees("(bin-1) was locked as a draft, which counts")
+  expect student.sees("A spare is set aside and offered")
+
+  student.press(go_on)
+  expect student.sees("Write 13 in binary.") and student.sees("11") and student.sees("it counts")
+  expect student.sees(offer) and not report_text().contains("bin-2")
+  student
+}
+
+test "the instructions explain the offer, and fit the screen" {
+  storage.create("desk", Sitting.new(samples.paper_for("bo")))
+  student = sit()
+  expect student.sees("If you take it with Ctrl-N") and student.sees("Press Ctrl-G to begin")
+}
+
+test "a draft is given up for a new question" {
+  var student = offered_a_spare()
+  student.press(ask)
+  expect student.sees(warning) and not student.sees("Write 22")
+  student.press(confirm)
+  expect student.sees("Write 22 in binary.") and student.sees("No answer yet")
+  student.press("10110" + close_section)
+
+  expect counted().contains("1.1 bin-2 (binary, 2 points)\n    Write 22 in binary.\n    > 10110\n")
+  expect report_text().contains("""
+    Replaced questions, which don't count
+
+      1.1 bin-1 (binary, 2 points, replaced by bin-2)
+        Write 13 in binary.
+        > 11
+
+    """)
+  expect report_text().contains("A spare was offered and was taken, so it was replaced by bin-2.")
+}
+
+test "an offer stands through moves, and ends with its section" {
+  var student = offered_a_spare()
+  student.press(ask + "x" + "01")
+  student.press("\t47" + back)
+  expect student.sees("Write 13 in binary.") and student.sees(offer)
+  student.press(close_section + ask + confirm)
+  expect student.sees("Numbers is closed")
+  expect counted().contains("binary.\n    > 11\n") and counted().contains("decimal.\n    > 47\n")
+  expect not report_text().contains("Replaced questions") and not report_text().contains("bin-2")
+}
+
+test "any other key cancels the question about giving a draft up" {
+  var student = offered_a_spare()
+  student.press(ask)
+  student.press(each("y", "\r", "\t", ask, go_on, "\x18", "\x1a", "\x1b[A", "\x1b[200~y\x1b[201~"))
+  student.press(confirm)
+  expect student.sees("Write 13 in binary.") and student.sees(offer)
+}
+
+test "so does an interruption, even one that Ctrl-Y is the first to find" {
+  var student = offered_a_spare()
+  student.press(ask)
+  Process.time_asleep += each(1s, 20s)
+  student.press(each("", confirm))
+  expect student.sees("Your exam was interrupted")
+  student.press(go_on + confirm)
+  expect student.sees("Write 13 in binary.") and student.sees(offer)
+}
+
+test "an offer stands through restarts and interruptions, and so does taking it" {
+  _ = offered_a_spare()
+  var student = sit()
+  student.close_lid(20s)
+  student.press(go_on)
+  expect student.sees(offer) and report_text().contains("Refunded: 0:40 of")
+  student.press(ask + confirm)
+  expect student.sees("Write 22 in binary.")
+
+  student = sit()
+  student.press(go_on)
+  expect student.sees("Write 22 in binary.")
+  expect counted().contains("1.1 bin-2") and not counted().contains("> 11")
+}
+
+test "a blank question is replaced at once, and a finished answer gets no offer" {
+  var student = begin()
+  student.press("1101\t  ")
+  student.close_lid(20s)
+  expect student.sees("Question 1.2 (hex-1) was replaced") and not student.sees("offered")
+  student.press(go_on + ask + confirm)
+  expect student.sees("Write 0x3C in decimal.") and student.sees("No answer yet")
+  student.press(back + ask + confirm)
+  expect student.sees("Write 13 in binary.") and student.sees("Saved, and locked")
+  expect not student.sees(offer) and counted().contains("> 1101\n")
+}
+
+fn riddle(id: Str) -> Question {
+  Question { id, topic: "riddles", points: 1, text: "Riddle {id}" }
+}
+
+test "a spare that's set aside serves no other question" {
+  var student = begin(Paper {
+    ..samples.paper_for("bo"),
+    sections: [Section { title: "One", time: 600_000, questions: [riddle("A"), riddle("B")] }],
+    spares: [riddle("C")],
+  })
+
+  student.press("first")
+  student.close_lid(20s)
+  expect student.sees("Refunded 0:20")
+  student.press(go_on + "\tsecond")
+  student.close_lid(20s)
+  expect student.sees("Refunded 0:00, since there were too few spare questions")
+  student.press(go_on + " try" + back + ask + confirm)
+  expect student.sees("Riddle C") and counted().contains("Riddle B\n    > second try\n")
+}
+
+test "a spare isn't shown until giving up the draft has been saved" {
+  var student = offered_a_spare()
+  student.press(ask)
+  Fs.free_bytes = 0
+  student.wait(each(0s, 2s))
+  student.press(confirm)
+  expect student.sees("NOT SAVED") and not student.sees("Write 22")
+
+  Fs.free_bytes = 1_000_000
+  student = sit()
+  student.press(go_on)
+  expect student.sees(offer) and counted().contains("> 11\n")
 }

@@ -4,6 +4,7 @@ import extra/tui { Event, Style }
 import ./millis { clock_text }
 import ./report
 import ./runner { Runner }
+import ./sheet { Status }
 import ./sitting { Sitting }
 
 const tick = 100ms
@@ -14,8 +15,9 @@ const alert = Style { color: :red, bold: true }
 
 pub data Screen {
   runner: Runner,
-  acknowledged: Size,     // how many of the interruptions the student has been told of
-  closing: Size? = none,  // the section that they've been asked about closing
+  acknowledged: Size,          // how many of the interruptions the student has been told of
+  closing: Size? = none,       // the section that they've been asked about closing
+  is_giving_up: Bool = false,  // whether their last key asked to give up a draft for its spare
 }
 
 type Page =
@@ -23,6 +25,7 @@ type Page =
   | cover    // before a section, or after an interruption
   | question(index: Size)
   | confirm_close
+  | confirm_spare
   | finished
 
 fn Screen.page(self) -> Page {
@@ -30,6 +33,7 @@ fn Screen.page(self) -> Page {
   if sitting.timer.phase is :finished { return :finished }
   index = sitting.current() else return :cover
   if sitting.interruptions.size > @acknowledged { return :cover }
+  if @is_giving_up { return :confirm_spare }
   if @closing == sitting.timer.open_section() { :confirm_close } else { :question(index) }
 }
 
@@ -44,6 +48,7 @@ pub fn Screen.show(edit self) {
     match page {
       :question(index) => show_question(sitting, index)
       :confirm_close => show_confirmation(sitting)
+      :confirm_spare => show_spare_warning()
       :cover | :finished => show_cover(sitting, @acknowledged)
       :trouble => panic("the sitting is saved")
     }
@@ -61,13 +66,18 @@ table help(page: Page) -> Str {
   :question(_)          => "Tab next  Shift-Tab back  PgUp/PgDn scroll  Ctrl-X close section  Ctrl-Q quit"
   :cover                => "Ctrl-G go on  Ctrl-Q quit"
   :confirm_close        => "Ctrl-Y close it  Any other key: go back"
+  :confirm_spare        => "Ctrl-Y take the new question  Any other key: go back"
   :finished or :trouble => "Ctrl-Q quit"
 }
 
 // Returns false for a key that's part of an answer. Steps that can't be undone take control keys,
 // so that a student who is still typing when the page changes can't trigger them.
 fn Screen.handle(edit self, event: Event) -> Bool {
-  match (@page(), event) {
+  page = @page()
+
+  // An interruption cancels this too, since it takes a key to leave its notice.
+  @is_giving_up = false
+  match (page, event) {
     (_, :key(:char('q' | 'c'), :ctrl)) => ui.quit()
     (_, :key(:char('z'), :ctrl)) => {}  // Suspending would only cost the student time.
     (:cover, :key(:char('g'), :ctrl)) => {
@@ -81,6 +91,10 @@ fn Screen.handle(edit self, event: Event) -> Bool {
       @closing = @runner.saved()?.timer.open_section()
       @runner.act(:mark)
     }
+    (:question(index), :key(:char('n'), :ctrl)) if @status(index) is :offered(_) =>
+      @is_giving_up = true
+    (:confirm_spare, :key(:char('y'), :ctrl)) => @runner.act(:take_spare)
+    (:confirm_spare, _) => {}
     (:confirm_close, :key(:char('y'), :ctrl)) => @runner.act(:close_section)
     (:confirm_close, _) => @closing = none
     else => return false
@@ -147,9 +161,11 @@ fn instructions(sitting: Sitting) -> Text {
     Answers are saved as you type. Press Tab when you've finished one.
 
     Up to {clock_text(sitting.policy.allowance)} can be refunded for outages.
-    After a refund or a reboot, your finished answers are locked, and the other
-    questions that you've seen are replaced. If there are too few spare questions
-    for that, nothing is refunded.
+    After a refund or a reboot, your answers are locked, and they count. Questions
+    that you've seen and left blank are replaced. For a draft, you're offered a new
+    question, unseen, until the section closes. If you take it with Ctrl-N, the
+    draft stops counting. If there are too few spare questions for all that,
+    nothing is refunded.
 
     Press Ctrl-G to begin.
     """
@@ -167,11 +183,16 @@ fn show_question(sitting: Sitting, index: Size) {
   })
 }
 
+fn Screen.status(self, index: Size) -> Status {
+  @runner.saved()?.sheet.items[index].status else panic("a question's page is saved")
+}
+
 fn Screen.show_answer(edit self, index: Size) {
-  status = @runner.saved()?.sheet.items[index].status else panic("a question's page is saved")
+  status = @status(index)
   if status is :locked { return ui.label("Saved, and locked after an interruption") }
   if status is :offered(_) {
-    return ui.label("This draft was locked after an interruption, and it counts.")
+    ui.text("This draft was locked after an interruption, and it counts.")
+    return ui.text("Press Ctrl-N to give it up for a new question.")
   }
 
   ui.panel("Your answer", () => {
@@ -191,5 +212,12 @@ fn show_confirmation(sitting: Sitting) {
   ui.label("Close {section_name(sitting)}?", style: alert)
   ui.label("You can't come back to it.", style: alert)
   ui.label("Questions with no answer: {blank} of {indexes.size}")
+  ui.spacer()
+}
+
+fn show_spare_warning() {
+  ui.text("Give up your draft for a new question?", style: alert)
+  ui.text("The draft will stop counting, and you can't go back to it.", style: alert)
+  ui.text("The new question has the same topic and points, and comes with no extra time.")
   ui.spacer()
 }
