@@ -63,6 +63,14 @@ fn Student.press(edit self, keys: Str) {
 // A sentence may be wrapped anywhere.
 fn Student.sees(self, text: Str) -> Bool { @shown.words().list().join(" ").contains(text) }
 
+// Returns what's in the box on a question's page, unless that's blank.
+fn Student.answer(self) -> Text? {
+  box = try @shown.cut_text("Your answer").1
+  text =
+    box.lines().filter(line => line.starts_with("│")).map(line => line.replace("│", "")).join("")
+  if text.is_blank() { none } else { text.words().list().join("") }
+}
+
 fn Student.wait(edit self, time: Duration) {
   end = Clock.monotonic() + time
   while Clock.monotonic() < end {
@@ -241,4 +249,69 @@ test "a spare isn't shown until giving up the draft has been saved" {
   student = sit()
   student.press(go_on)
   expect student.sees(offer) and counted().contains("> 11\n")
+}
+
+type Move =
+  | type_more
+  | next
+  | go_on
+  | ask
+  | confirm
+  | ask_and_confirm
+  | close
+  | sleep
+  | kill
+  | reboot
+
+type Moves = List<Move> where it.size <= 30
+
+// The student goes only by the screen and their own keys, and never looks into the sitting.
+test "what's shown as saved counts until it's given up, and is fixed by a refund" (moves: Moves) {
+  paper = samples.paper_for("bo")
+  questions = paper.sections.flat_map(section => copy section.questions) + paper.spares
+  var student = offered_a_spare()
+  var saved = Map.of_pairs([(Text("Write 13 in binary."), Text("11"))])
+  var seen = Set.of(saved.keys()), fixed = Set.of(saved.keys()), given_up = Set<Text>()
+  var on_page = Text("Write 13 in binary.")
+  for turn, move in moves {
+    refunded = storage.load("desk").refunded()
+    if move is :ask_and_confirm { student.press(ask) }
+    if move is :confirm | :ask_and_confirm and student.sees(warning) { given_up.add(on_page) }
+    match move {
+      :type_more => student.press("w{turn}.")
+      :next => student.press("\t")
+      :go_on => student.press(go_on)
+      :ask => student.press(ask)
+      :confirm | :ask_and_confirm => student.press(confirm)
+      :close => student.press(close_section)
+      :sleep => student.close_lid(20s)
+      :kill => student = sit()
+      :reboot => {
+        Fs.files[boot_id] = copy "boot {turn}".bytes
+        student = sit()
+      }
+    }
+
+    student.wait(1s)
+    if storage.load("desk").refunded() > refunded { fixed.add_all(seen) }
+    if questions.first_where(question => student.sees(question.text)) is some(question) {
+      on_page = question.text
+      seen.add(on_page)
+      expect not given_up.has(on_page)
+
+      // Of the questions for one place, no other has an answer that still counts.
+      for other in questions.filter(each => each.topic == question.topic and each != question) {
+        expect not saved.has(other.text) or given_up.has(other.text)
+      }
+
+      if student.answer() is some(answer) {
+        if fixed.has(on_page) { expect saved.get(on_page) == answer }
+        saved[on_page] = answer
+      }
+    }
+
+    for question, answer in saved {
+      expect counted().contains("{question}\n    > {answer}\n") == not given_up.has(question)
+    }
+  }
 }

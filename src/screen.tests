@@ -226,6 +226,25 @@ test "whatever fails, nothing that the screen has shown is taken back" with scen
   })
 }
 
+test "whatever fails, a spare that was shown has replaced its draft for good" with scenarios {
+  set_time_limit(120s)
+  with_sitting(() => {
+    press(begin(), "1101", "Saved as a draft")
+    power_loss()
+    move_clock(1m)
+    write_file(boot_id, "second")
+    student = sit("Your exam was interrupted")
+    press(student, go_on + "\x0e", "The draft will stop counting")
+    was_shown = simulate(() => appears(student, "\x19", "Write 22"))
+
+    power_loss()
+    (counted, replaced) = report_text().cut_text("Replaced questions")
+    expect (replaced else counted).contains("> 1101\n")
+    expect counted.contains("Write 22") == (replaced is not none)
+    if was_shown { expect replaced is not none }
+  })
+}
+
 test "a failing disk hides the exam, and loses nothing once it works again" with scenarios {
   with_sitting(() => {
     student = begin()

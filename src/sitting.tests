@@ -1,4 +1,5 @@
 import ./samples { after_reboot, after_running, after_sleeping, first_reading }
+import ./sheet { Status }
 import ./trial { Setup, Step, Trial, telling_setups, telling_steps }
 
 // Bo has 10 minutes for bin-1 and hex-1, 5 for a break and 20 for disk-1.
@@ -154,6 +155,20 @@ test "a reboot that the date makes look short still takes the question away" {
   expect sitting.last_refund() == Refund { verdict: :too_short }
   sitting.proceed()
   expect sitting.current_id() == "bin-2"
+}
+
+test "after a reboot a draft is offered a spare, if there is one" {
+  (has_spares, date_change, expected) =
+    each((true, 10s, Status.offered(3)), (false, 10s, Status.open), (false, -1h, Status.locked))
+
+  var paper = samples.paper_for("bo")
+  if not has_spares { paper.spares.clear() }
+  var sitting = begun(paper)
+  sitting.write("11")
+  now = Reading { ..after_reboot(first_reading(), 10s), uptime: 10_000, awake: 10_000 }
+  sitting.catch_up(Reading { ..now, date: first_reading().date + date_change }, true)
+  expect sitting.refunded() == 0 and sitting.timer.time_left() == 590_000
+  expect sitting.sheet.items[0].status == expected and sitting.sheet.items[0].answer == "11"
 }
 
 test "a date that's caught going backward takes the question away even with no spare" {

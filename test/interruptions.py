@@ -3,7 +3,7 @@
 import fcntl, json, os, pty, random, re, select, signal, struct, subprocess, termios, time
 
 PROGRAM = os.environ["PROGRAM"]
-GO_ON, CLOSE_SECTION, QUIT, REDRAW = "\x07", "\x18\x19", "\x11", "\x0c"
+GO_ON, CLOSE_SECTION, TAKE_SPARE, QUIT, REDRAW = "\x07", "\x18\x19", "\x0e\x19", "\x11", "\x0c"
 
 
 class Student:
@@ -115,12 +115,23 @@ def a_frozen_runner_takes_no_late_answer():
 
 
 def a_very_large_exam_works():
-    issue("large", 2000, {"allowance": "10m"}, padding="word " * 200)
+    outages = {"allowance": "10m", "min_length": "1s", "causes": ["kill"]}
+    issue("large", 2000, outages, padding="word " * 200)
     essay = "An essay. " * 10_000
     with Student("large") as student:
         student.go_on()
         student.press(f"\x1b[200~{essay}\x1b[201~\t", r"Riddle 1\.")
+        student.press("a draft", "Saved as a draft")
     assert essay in report("large")
+
+    time.sleep(7)
+    with Student("large") as student:
+        student.exchange("", "Ctrl-G")
+        student.press(GO_ON, "Press Ctrl-N")
+        assert "Replaced questions" not in report("large")
+        student.press(TAKE_SPARE, r"Riddle 2000\.")
+    counted, replaced = report("large").split("Replaced questions")
+    assert essay in counted and "> a draft\n" in replaced
 
 
 for check in [kills_lose_no_answer_and_gain_no_time, a_frozen_runner_takes_no_late_answer,
