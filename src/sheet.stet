@@ -75,7 +75,13 @@ pub type Sheet { pub readonly items: List<Item> }
     }
   }
 
-  // A spare that was set aside serves no other question.
+  // A spare is set aside only by being offered, and then serves no other question.
+  claim every index, item in @items {
+    if item.set_aside_for is some(draft) {
+      @items.get(draft)?.status is some(:offered(spare) | :replaced(spare)) and spare == index
+    }
+  }
+
   claim every index, item in @items {
     if item.status is :replaced(by) and @items.get(by)?.set_aside_for is some(draft) {
       draft == index
@@ -279,12 +285,12 @@ pub fn Sheet.put_down(edit self, index: Size) {
   }
 }
 
-// Puts the spare that was offered for a draft in its place, and returns the spare's index.
-pub fn Sheet.take_spare(edit self, index: Size) -> Size {
-  require index < @items.size and @items[index].status is :offered(_)
-  claim same_answers(old @items, @items) and @items[index].status == :replaced(result)
+// If a spare is offered for this draft, puts it in the draft's place and returns its index.
+pub fn Sheet.take_spare(edit self, index: Size) -> Size? {
+  require index < @items.size
+  claim same_answers(old @items, @items)
 
-  :offered(spare) = @items[index].status else panic("a spare is offered")
+  :offered(spare) = @items[index].status else return none
   @items[spare].place = @items[index].place
   @items[index].status = :replaced(spare)
   spare

@@ -212,8 +212,7 @@ pub fn Sitting.take_spare(edit self) {
   }
 
   index = @current() else return
-  if @sheet.items[index].status is not :offered(_) { return }
-  spare = @sheet.take_spare(index)
+  spare = @sheet.take_spare(index) else return
   @sheet.mark_seen(spare)
   @cursor = spare
 }
