@@ -148,10 +148,17 @@ pub fn explain(sitting: Sitting, interruption: Interruption) -> List<Text> {
 // Says what has become of a question that an interruption took out of play.
 fn outcome(sitting: Sitting, item: Item) -> Text {
   match item.status {
-    :replaced(by) if sitting.sheet.items[by].set_aside_for is not none => "locked as a draft. A spare was offered and was taken, so it was replaced by {name(sitting.sheet.items[by])}"
-    :replaced(by) => "replaced by {name(sitting.sheet.items[by])}"
-    :offered(_) if item.is_in(sitting.timer.closed.size) => "locked as a draft, which counts. A spare is set aside and offered for it, and hasn't been taken"
-    :offered(_) => "locked as a draft, which counts. A spare was offered, and wasn't taken"
+    :replaced(by) => {
+      spare = sitting.sheet.items[by]
+      if spare.set_aside_for is none { return "replaced by {name(spare)}" }
+      "locked as a draft. A spare was offered and was taken, so it was replaced by {name(spare)}"
+    }
+    :offered(_) => "locked as a draft, which counts. "
+      + if item.is_in(sitting.timer.closed.size) {
+        "A spare is set aside and offered for it, and hasn't been taken"
+      } else {
+        "A spare was offered, and wasn't taken"
+      }
     else => "locked as it stood"
   }
 }
