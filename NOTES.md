@@ -1,11 +1,6 @@
 # Notes
 
 ## Open questions
-- **Should a saved draft count after an outage?** The spec says both that a saved answer is never
-  lost and that exposed questions are replaced. Today the draft stays in the report, but doesn't
-  count. So a student who touches up a finished essay, and closes the lid for 15 s with 10 s left,
-  gets a new question and those 10 s. They could be offered a choice: lock the draft, or take a
-  spare.
 - **Who can read the student's disk?** The spec has students kill the runner, and doesn't have them
   edit its files. So nothing stops a student who reads the questions out of the saved sitting, or
   changes an answer in it and mends the checksum, or puts an older copy of it back, which reopens
@@ -32,7 +27,8 @@
   Neither buys time with a question, since no question that was seen stays open after a refund.
 
 ## Rules that must always hold
-1. An answer that I was shown as saved is never lost.
+1. An answer that I was shown as saved is never lost. It counts, unless I changed it or chose to
+   give it up.
 2. A section that has closed never reopens, and its answers never change.
 3. However often the runner is killed, the refunds never add up to more than the exam's allowance.
 4. A replacement question has the same topic and points, and I have never seen it.
@@ -42,7 +38,11 @@
 6. The instructor is told of every interruption, and gets every answer that was saved. They're also
    told of time that only the date shows, and of each seen question that stayed open over a reboot.
 7. I get the refund that the policy allows, unless the spares are too few or the exam would have
-   ended anyway. An unfinished question is never locked while a spare fits it.
+   ended anyway. While a spare fits an unfinished question, it's never locked without the offer of
+   that spare.
+8. I never see a spare while the draft that it would replace still counts, and I can never go back
+   to that draft.
+9. After a refund, I can't change my answer to any question that I saw before it.
 
 ## Other rules
 - The exam starts at the student's Ctrl-G. It has no opening or closing date.
@@ -51,6 +51,8 @@
 - A section can be closed early. Its unused time is lost, and its drafts count as answers.
 - Editing a finished answer makes it a draft again, until the student moves on.
 - Spares are used in the file's order. A question that was never shown isn't replaced.
+- If the save after Ctrl-Y fails, the draft is given up at the first save that works, even if the
+  section has run out by then. If the runner ends before that, the draft and its offer stand.
 - A sleep of under 1 s is charged, and isn't an interruption. All that happens between two saved
   marks is one interruption, so a freeze with a sleep in it is listed as a sleep, at their full
   length.

@@ -50,17 +50,27 @@ virtual machine can be. That's an interruption too, with the cause `freeze` if i
 the jump isn't charged.
 
 After a refund or a reboot, the questions that the student has seen in the open section are taken
-out of play. Finished answers, which the student moved on from, are locked and still count. The
-other questions are replaced, and their drafts stay in the report. If there are too few spares for
-that, nothing is refunded, and the questions stay unless the date was caught being set back. The
-report names each one that stayed open over a reboot.
+out of play:
+- A finished answer, which the student moved on from, is locked and still counts.
+- A blank question is replaced by a spare.
+- A draft is locked and still counts. A spare is set aside for it, and offered without being shown.
+
+If there are too few spares for that, nothing is refunded, and the questions stay unless the date
+was caught being set back. The report marks each one that stayed open over a reboot STAYED OPEN.
+
+An offer stands until its section closes, and the clock runs meanwhile. On the draft's page, Ctrl-N
+asks for the spare and Ctrl-Y confirms, while any other key or an interruption cancels. The spare
+then takes the question's place for good, and the draft is listed among the replaced questions,
+which don't count. The account says whether each offer was taken. A spare that's set aside serves
+no other question, even if it's never taken, and the draft needs no other in a later interruption.
 
 ## What's proved
 **Refunds**
 - A sitting's refunds never add up to more than its allowance.
 - Each interruption is refunded exactly what the policy allows. That's withheld only if the exam
   would have ended even so, or if the open section has more seen, unfinished questions of some topic
-  and points than there are spares for. The reason that's recorded is true.
+  and points than there are spares for. Drafts that already have an offer, and their spares, are
+  left out of that count. The reason that's recorded is true.
 
 **Time**
 - All the time that the clocks show from one mark to the next is charged or refunded until the exam
@@ -68,18 +78,25 @@ report names each one that stayed open over a reboot.
   what the date says, and on the same computer at least the new uptime.
 - A section or the exam runs out exactly when its time is used up. No section or break is charged
   more than its limit, and time that was charged is never given back.
-- A closed section never reopens, and its answers never change.
+- A closed section never reopens, and its answers never change or stop counting.
 
 **Questions**
 - The current question is always recorded as seen, and none is seen before its section opens.
 - After a refund, every question that was seen is locked, replaced or in a closed section, and stays
   so. The same goes for a reboot with no refund, unless the spares are too few and the date wasn't
   caught being set back. Questions are taken away for no other reason, except an uptime that runs
-  backward.
+  backward, or the student's taking a spare.
 - A replacement has the same topic and points, and neither the id nor the text of any question that
   was recorded as seen. No sitting is issued in which two questions share an id or a text.
-- An unfinished question is locked only if a clock was caught being set back, and no spare that fits
-  it is left.
+- An unfinished question is locked with no offer only if a clock was caught being set back, and no
+  spare that fits it is left.
+
+**Drafts and offers**
+- An answer that isn't blank stops counting only when the runner is told to take its spare. That
+  replaces the current question, if it has an offer and its section is open, and no other.
+- A draft that has an offer never changes, and keeps the offer until it's taken. Once it's given up,
+  it never counts again.
+- A spare isn't seen while the draft that it's offered for counts, and it serves no other question.
 
 **Interruptions**
 - Every restart during the exam, every sleep of 1 s or more, every freeze of over 5 s and every such
@@ -115,15 +132,18 @@ report names each one that stayed open over a reboot.
   and missing spares.
 - That the screen shows what the runner hands it, and takes no key after a deadline or an outage.
   That no title hides the countdown.
+- That a spare is taken only by Ctrl-N and then Ctrl-Y, and starts blank. That the account says
+  truly whether it was taken.
 - That the runner reads the right clocks and ids, and marks the time about once a second. That a
   slow save of under 5 s isn't taken for a freeze.
 - That a saved sitting reads back after kills, power cuts and disk faults. Power cuts, reboots and
-  sleep are simulated. Kills and freezes are also real, in test/interruptions.py.
+  sleep are simulated. Kills and freezes are also real, in test/interruptions.py. That a sitting
+  saved before there were offers still opens, and its replaced drafts stay replaced.
 - That the times, the extensions and the policy are the exam file's, and refusing two questions
   whose texts differ only in spacing, invisible characters or how an accent was typed.
 - That only one runner at a time gets a sitting.
 
 ## What's checked at run time
 A sitting is refused when it's read if its checksum is wrong, a total is over its limit, a
-replacement doesn't match, or a question was seen before its section. That its questions all differ
-isn't checked again.
+replacement or an offer doesn't match, or a question was seen before its section. That its questions
+all differ isn't checked again.
