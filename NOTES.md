@@ -1,30 +1,7 @@
 # Notes
 
 ## Open questions
-- **Who can read the student's disk?** The spec has students kill the runner, and doesn't have them
-  edit its files. So nothing stops a student who reads the questions out of the saved sitting, or
-  changes an answer in it and mends the checksum, or puts an older copy of it back, which reopens
-  closed sections and may leave no trace. That takes a server, or an account that the student
-  doesn't have.
-- **What if the spares run out?** Then the student keeps the questions and gets no refund. The other
-  choice was to take unanswered questions away, which would cost an honest student their points. So
-  with too few spares, a student who sets the date back while the computer is off does gain time,
-  and there's no limit to it: a day can be made to look like the seconds that a boot takes. They can
-  also use the spares up on purpose, by closing the lid. One question without a spare keeps every
-  seen question of its section open, and the report marks each with STAYED OPEN. Should such a
-  reboot lock the questions instead?
-- **What if the boot clock stops?** It can while a virtual machine is paused or its host sleeps, and
-  that time is free. If the date then catches up, the report says so, and otherwise nothing shows.
-  Charging the jump, or replacing the questions, would also hit a student whose wrong date was put
-  right. Should it? A student who hibernates and sets the hardware clock back, or restarts the
-  runner in a time namespace, can probably hide time too.
-- **How long was the computer off?** Only its date can say, and the student can set that. So seen
-  questions are replaced after every reboot, refund or not, while the spares last. A date that's
-  wrongly ahead is charged, and can close sections for good: an hour ends the sample exam. One
-  that's wrongly behind, as with a flat clock battery, costs the refund and reads as set back. The
-  report says which lengths rest on the date.
-- **Is a pulled plug a real outage?** No program can tell it from a power cut, so both are refunded.
-  Neither buys time with a question, since no question that was seen stays open after a refund.
+None.
 
 ## Rules that must always hold
 1. An answer that I was shown as saved is never lost. It counts, unless I changed it or chose to
@@ -64,7 +41,6 @@
 - A folder can be carried to another computer. That counts as a reboot, measured by the date alone.
   Computers are told apart by /etc/machine-id, or by their host names if it holds no real id.
 - While a save is failing, the exam is hidden, the clock runs and the save is tried every second.
-- A save that takes over 5 s counts as a freeze, so the exam can't be sat while every save does.
 - Ctrl-Z does nothing. SIGTERM or a closed terminal saves what was typed, and counts as a kill, or
   as a reboot if one follows.
 - `issue` never overwrites a sitting, and `sit` never creates one. A damaged one is refused.

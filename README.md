@@ -14,7 +14,8 @@ Ann takes the folder home and sends it back. The screen lists its keys. The exit
 failure, and 2 for a wrong command line.
 
 **It doesn't protect the folder from its owner.** A student who digs into the file can read the
-questions or change the answers, and one who keeps a copy can put it back.
+questions or change the answers, and one who keeps a copy can put it back, which reopens closed
+sections and may leave no trace. That would take a server, and there is none.
 
 ## The exam file
 [sample/exam.json](sample/exam.json) has every field. Times are written like `90s` or `1h30m`.
@@ -47,7 +48,7 @@ charged, and runs on through breaks and later sections.
 
 If the date runs over 5 s ahead of the boot clock, it was set, or the computer was paused as a
 virtual machine can be. That's an interruption too, with the cause `freeze` if it has no other, but
-the jump isn't charged.
+the jump isn't charged, and takes no question away.
 
 After a refund or a reboot, the questions that the student has seen in the open section are taken
 out of play:
@@ -63,6 +64,19 @@ asks for the spare and Ctrl-Y confirms, while any other key or an interruption c
 then takes the question's place for good, and the draft is listed among the replaced questions,
 which don't count. The account says whether each offer was taken. A spare that's set aside serves
 no other question, even if it's never taken, and the draft needs no other in a later interruption.
+
+### Limits
+- With too few spares, seen questions stay open over a reboot, so that an honest power cut doesn't
+  cost a question for good. One question without a spare keeps all of its section's open, and a
+  student can use the spares up on purpose, by closing the lid.
+- Over a reboot, the date is the measure. One that's wrongly ahead is charged, and can end the exam.
+  One that's wrongly behind, as with a flat clock battery, costs the refund. The report says which
+  lengths rest on the date, and the instructor judges those.
+- A pulled plug is treated as a power cut, since no program can tell them apart.
+- A student who hibernates and sets the hardware clock back, or restarts the runner in a time
+  namespace, can probably hide time.
+- A save that takes over 5 s counts as a freeze, so the exam can't be sat on a disk where every save
+  does.
 
 ## What's proved
 **Refunds**

@@ -247,7 +247,7 @@ fn Trial.pass(edit self, seconds: Int, now: Reading, cause: Cause?) {
   length = if has_rebooted { max(by_date, uptime) } else { seconds * 1000 }
   is_caught = has_rebooted and by_date < uptime - 5000
 
-  // This is the one way to gain time that NOTES.md admits to.
+  // This is the one way to gain time that README.md admits to.
   if has_rebooted and not is_caught and @lacks_spares() {
     for _, edit sighting in @sightings { sighting.hidden += max(seconds * 1000 - length, 0) }
   }
