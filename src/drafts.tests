@@ -251,6 +251,18 @@ test "a spare isn't shown until giving up the draft has been saved" {
   expect student.sees(offer) and counted().contains("> 11\n")
 }
 
+test "a choice whose save failed takes effect when the disk works again" {
+  var student = offered_a_spare()
+  student.press(ask)
+  Fs.free_bytes = 0
+  student.press(confirm)
+  student.wait(each(10s, 11m))
+  Fs.free_bytes = 1_000_000
+  student.wait(1s)
+  expect counted().contains("1.1 bin-2") and not counted().contains("> 11")
+  expect report_text().contains("> 11\n")
+}
+
 type Move =
   | type_more
   | next
