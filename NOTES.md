@@ -10,16 +10,22 @@ None.
 3. However often the runner is killed, the refunds never add up to more than the exam's allowance.
 4. A replacement question has the same topic and points, and I have never seen it.
 5. Nobody buys thinking time: all the time that the boot clock shows, or the date over a reboot, is
-   charged or refunded, and after a refund no question that was seen before it can be answered. Nor
-   can one after a reboot, while the spares last. No question is seen before its section opens.
+   charged or refunded, once any choice about it is settled. After a refund no question that was
+   seen before it can be answered. Nor can one after a reboot, while the spares last, unless it was
+   kept under `any_boot`. No question is seen before its section opens.
 6. The instructor is told of every interruption, and gets every answer that was saved. They're also
-   told of time that only the date shows, and of each seen question that stayed open over a reboot.
-7. I get the refund that the policy allows, unless the spares are too few or the exam would have
-   ended anyway. While a spare fits an unfinished question, it's never locked without the offer of
-   that spare.
+   told of time that only the date shows, and of each seen question that stayed open or was kept
+   over a reboot.
+7. I get the refund that the policy allows, unless I turn it down, the spares are too few or the
+   exam would have ended anyway. While a spare fits an unfinished question, it's never locked
+   without the offer of that spare.
 8. I never see a spare while the draft that it would replace still counts, and I can never go back
    to that draft.
 9. After a refund, I can't change my answer to any question that I saw before it.
+10. I get the refund or I keep my questions, never both, and I'm shown no question until that's
+    settled and saved.
+11. If I keep my questions, they and my answers are as I left them, and all the time that the clocks
+    show has been charged.
 
 ## Other rules
 - The exam starts at the student's Ctrl-G. It has no opening or closing date.
@@ -30,6 +36,15 @@ None.
 - Spares are used in the file's order. A question that was never shown isn't replaced.
 - If the save after Ctrl-Y fails, the draft is given up at the first save that works, even if the
   section has run out by then. If the runner ends before that, the draft and its offer stand.
+- In the same way, a choice between a refund and the questions takes effect at the first save that
+  works. If the runner ends before that, the choice is still open.
+- A clock that's caught being set back rules out keeping for that interruption and any open choice.
+  A later interruption can have a choice again.
+- An interruption that ends a choice, by its length or because keeping isn't allowed after it, isn't
+  part of that choice. It's settled and listed as under `never`.
+- While a choice is open, its refund is neither charged nor refunded, so the screen's top line and
+  the section's time in the report are as if it were taken. The report still has the text of the
+  questions that were seen.
 - A sleep of under 1 s is charged, and isn't an interruption. All that happens between two saved
   marks is one interruption, so a freeze with a sleep in it is listed as a sleep, at their full
   length.
