@@ -5,7 +5,8 @@
     "allowance": "10m",
     "max_each": "5m",
     "min_length": "15s",
-    "causes": ["reboot", "sleep"]
+    "causes": ["reboot", "sleep"],
+    "keep": "never"
   },
   "students": {
     "ann": { "extra_percent": 50, "extra_breaks": "5m" },

@@ -3,7 +3,7 @@ import json { Json }
 import time
 import unicode
 import ./millis { Millis }
-import ./paper { Cause, NonBlank, Paper, Policy, Question, Section, all_differ }
+import ./paper { Cause, Keep, NonBlank, Paper, Policy, Question, Section, all_differ }
 
 // This keeps the arithmetic on times in range, whatever the extension.
 const max_length = 24h * 365
@@ -26,6 +26,7 @@ data Outages {
   max_each: Length? = none,
   min_length: Length = "15s",
   causes: List<Cause> = [:reboot, :sleep],
+  keep: Keep = :not_allowed,
 }
 
 data Extension { extra_percent: u16 = 0, extra_breaks: Length = "0s" }
@@ -103,6 +104,8 @@ fn Exam.questions(self) -> List<Question> { @sections.flat_map(section => copy s
 
 pub fn Exam.student_names(self) -> List<Text> { @students.keys() }
 
+pub fn Exam.keep(self) -> Keep { @outages.keep }
+
 // Returns none for a student who isn't listed. A paper says nothing of other students' extensions.
 pub fn Exam.paper_for(self, student: Str) -> Paper? {
   claim if result is some(issued) { issued.all_questions() == @all_questions() }
@@ -130,6 +133,7 @@ pub fn Exam.paper_for(self, student: Str) -> Paper? {
       max_each: to_millis(@outages.max_each else @outages.allowance),
       min_length: to_millis(@outages.min_length),
       causes: @outages.causes,
+      keep: @outages.keep,
     },
   }
 }

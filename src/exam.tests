@@ -29,7 +29,19 @@ test "the outage policy needs only an allowance" {
     max_each: 120_000,
     min_length: 15_000,
     causes: [:reboot, :sleep],
+    keep: :not_allowed,
   }
+}
+
+test "a paper says when its questions may be kept" {
+  (word, keep) =
+    each(("never", Keep.not_allowed), ("same_boot", Keep.same_boot), ("any_boot", Keep.any_boot))
+  expect Exam.parse(samples.exam_json_with(word)).paper_for("bo")?.policy.keep == keep
+}
+
+test "any other value of keep is refused" {
+  value = each(`"sometimes"`, `"not_allowed"`, `"Never"`, `""`, "null", "true", "1", "[]", `{}`)
+  expect problem_with(`"never"`, value).contains("outages.keep")
 }
 
 test "mistakes in an exam are refused" {

@@ -55,6 +55,10 @@ fn check(path: Path) {
   for id in checked.ids_without_spare() {
     print_line("warning: {id} has no spare of its own, so an outage may go unrefunded")
   }
+
+  if checked.keep() is :any_boot {
+    print_line("warning: under any_boot, a date that's set back can gain a student time")
+  }
 }
 
 fn issue(path: Path, student: Str, folder: Path) {

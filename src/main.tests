@@ -30,6 +30,23 @@ test "check warns of a question that has no spare" with scenarios {
   })
 }
 
+test "check warns of any_boot alone, and refuses an unknown keep" with scenarios {
+  with_exam(() => {
+    plain = run_command("check exam.json")
+    write_file("exam.json", samples.exam_json_with("same_boot"))
+    expect run_command("check exam.json") == plain
+
+    write_file("exam.json", samples.exam_json_with("any_boot"))
+    expect run_command("check exam.json") == CommandResult {
+      stdout: plain.stdout
+        + "warning: under any_boot, a date that's set back can gain a student time\n",
+    }
+
+    write_file("exam.json", samples.exam_json_with("sometimes"))
+    expect run_command("check exam.json").exit_code == 1
+  })
+}
+
 test "check says what's wrong with a file" with scenarios {
   with_exam(() => {
     expect run_command("check x")

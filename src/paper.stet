@@ -26,12 +26,21 @@ pub data Section { title: Text, time: Millis, questions: List<Question> }
 // Why the runner stopped marking time, as far as the operating system can tell.
 pub type Cause = reboot | sleep | kill | freeze | quit
 
+// When a student may turn a refund down, and keep their questions.
+pub type Keep =
+  | not_allowed
+  | same_boot  // after an interruption that the uptime measured
+  | any_boot   // also after one that only the date measured
+
+pub Keep is Json { not_allowed as "never" }
+
 // Which interruptions are refunded, and by how much.
 pub data Policy {
   allowance: Millis,   // for the whole exam
   max_each: Millis,    // for one outage
   min_length: Millis,  // a shorter outage isn't worth changing questions for
   causes: List<Cause>,
+  keep: Keep = :not_allowed,
 }
 
 pub data Paper {

@@ -5,6 +5,14 @@ import ./samples { after_sleeping, first_reading }
 // then typed "101" for bin-2.
 const before_offers: [u8] = embed "../test/before-offers.sitting"
 
+// A build that had no `keep` issued the sample exam to Bo.
+const before_keeping: [u8] = embed "../test/before-keeping.sitting"
+
+test "a sitting that was issued before there was a choice doesn't allow keeping" {
+  expect decode(before_keeping) == Sitting.new(samples.paper_for("bo"))
+  expect decode(before_keeping)?.policy.keep == :not_allowed
+}
+
 test "a file that has any byte changed, or is cut short, is refused" (position: u16, flip: u8) {
   var contents = encode(Sitting.new(samples.paper_for("ann")))
   expect decode(contents) == Sitting.new(samples.paper_for("ann"))
