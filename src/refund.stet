@@ -13,6 +13,7 @@ pub table Verdict | reason: Str {
   unverifiable    | "its length can't be trusted"
   no_spares       | "there were too few spare questions"
   too_late        | "the exam would have ended even with a refund"
+  turned_down     | "the student kept their questions"
 }
 
 pub data Refund { time: Millis = 0, verdict: Verdict }
@@ -38,7 +39,7 @@ pub fn allowed(policy: Policy, gap: Gap, allowance_left: Millis) -> Refund {
     :too_short => gap.outage < max(policy.min_length, 1)
     :allowance_spent => allowance_left == 0
     :unverifiable => gap.evidence is :lower_bound
-    :no_spares | :too_late => false  // Only the sitting can tell these.
+    :no_spares | :too_late | :turned_down => false  // Only the sitting can tell these.
   }
 
   if gap.evidence is :lower_bound { return Refund { verdict: :unverifiable } }

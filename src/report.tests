@@ -254,6 +254,7 @@ fn check_figures(report: Str, sitting: Sitting) {
       :unverifiable => "can't be trusted"
       :no_spares => "too few spare"
       :too_late => "would have ended"
+      :turned_down => "kept their questions"
     })
   }
 }

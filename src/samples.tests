@@ -1,7 +1,7 @@
 // The sample exam and the clock readings that tests share.
 import ./exam { Exam }
 import ./gap { Reading }
-import ./paper { Paper }
+import ./paper { Keep, Paper }
 
 const exam_bytes: [u8] = embed "../sample/exam.json"
 
@@ -14,6 +14,13 @@ pub fn exam_json_with(keep: Str) -> Text {
 pub fn paper_for(student: Str) -> Paper {
   sample = Exam.parse(exam_bytes) catch _ { panic("the sample is valid") }
   sample.paper_for(student) else panic("the sample lists {student}")
+}
+
+// Returns Bo's paper, from an exam with this setting.
+pub fn paper_with(keep: Keep) -> Paper {
+  var paper = paper_for("bo")
+  paper.policy.keep = keep
+  paper
 }
 
 // A machine's clocks, which a test moves by hand.

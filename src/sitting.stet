@@ -1,9 +1,11 @@
 // One student's sitting of an exam. It's a single value, so that the answers and the time used are
 // always saved together.
+part choice
+
 import bytes { Bytes }
 import ./gap { Fate, Gap, Reading, elapsed, is_measured, is_set_back, is_steady }
 import ./millis { Millis }
-import ./paper { Paper, Policy, all_differ }
+import ./paper { Keep, Paper, Policy, all_differ }
 import ./refund { Refund }
 import ./sheet {
   Item, Sheet, answers_still_count, follows, has_enough_spares, is_new_to, is_retired_fairly,
@@ -21,6 +23,7 @@ pub data Interruption {
   refund: Refund,
   retired: List<Size>,         // the items that were replaced or locked
   left_open: List<Size> = [],  // seen items that stayed in play, though only a date gave the length
+  decision: Decision? = none,  // if it was part of a choice that has been settled
 }
 
 pub type Sitting {
@@ -33,7 +36,8 @@ pub type Sitting {
   pub readonly cursor: Size? = none,  // the item that was shown last
   pub readonly started: Moment? = none,
   pub readonly mark: Mark? = none,
-  pub readonly interruptions: List<Interruption> = [],
+  pub readonly interruptions: List<Interruption> = [],  // those that are settled, for good
+  pub readonly unsettled: List<Interruption> = [],      // the later ones, while a choice is open
 }
   // The refunds never add up to more than the allowance.
   claim @interruptions.sum(each => each.refund.time) <= @policy.allowance
@@ -138,8 +142,8 @@ pub fn Sitting.refunded(self) -> Millis {
   @interruptions.sum(each => each.refund.time)
 }
 
-// Returns the index of the question that the student is on, unless it has been replaced or its
-// section has closed.
+// Returns the index of the question that the student is on, unless it has been replaced, its
+// section has closed or a choice is open.
 pub fn Sitting.current(self) -> Size? {
   // A question can't be on the screen without being recorded as seen.
   claim if result is some(shown) {
@@ -148,12 +152,14 @@ pub fn Sitting.current(self) -> Size? {
       and @sheet.items[shown].place?.section == @timer.closed.size
   }
 
+  if @has_choice() { return none }
   index = try @cursor
   if @sheet.items[index].is_in(try @timer.open_section()) { index } else { none }
 }
 
 // Starts the exam or ends a break, and shows the question where the student left off.
 pub fn Sitting.proceed(edit self) {
+  if @has_choice() { return }
   mark = @mark else panic("the time is marked before the exam starts")
   if @timer.phase is :not_started { @started = mark.reading.date }
   @timer.start_section()
@@ -217,7 +223,9 @@ pub fn Sitting.take_spare(edit self) {
   @cursor = spare
 }
 
-pub fn Sitting.close_section(edit self) { @timer.close_section() }
+pub fn Sitting.close_section(edit self) {
+  if not @has_choice() { @timer.close_section() }
+}
 
 // Notes that the student chose to leave. The clock goes on.
 pub fn Sitting.quit(edit self) {
@@ -362,6 +370,7 @@ pub fn Sitting.catch_up(edit self, now: Reading, is_restart: Bool) {
     last = @mark else panic("a running sitting has a mark")
     fate: Fate = if not is_restart { :still_running } else if last.has_quit { :quit } else { :died }
     missed = gap.between(last.reading, now, fate)
+    if @has_choice() and not @can_keep(missed) { @grant_refund(:taken_for_student) }
     if missed.is_interruption() { @settle(missed) } else { @timer.charge(missed.length) }
   }
 
@@ -369,7 +378,8 @@ pub fn Sitting.catch_up(edit self, now: Reading, is_restart: Bool) {
 }
 
 // Charges what isn't refunded of a gap. The student may have spent it thinking, so the questions
-// that they had seen stay open only if the whole of it is charged.
+// that they had seen stay open only if the whole of it is charged. Where the student may choose
+// that, the gap is left unsettled.
 fn Sitting.settle(edit self, missed: Gap) {
   require @timer.is_running()
   claim @interruptions.last() is some(added) and (old self).owes(missed, added.refund)
@@ -381,7 +391,7 @@ fn Sitting.settle(edit self, missed: Gap) {
       }
   }
 
-  var granted = refund.allowed(@policy, missed, @policy.allowance - @refunded())
+  var granted = refund.allowed(@policy, missed, @policy.allowance - @refunded() - @at_stake())
 
   // Try the refund on copies, to see whether it helps and whether the spares are enough.
   var refunded_timer = copy @timer, retired_sheet = copy @sheet
@@ -393,19 +403,22 @@ fn Sitting.settle(edit self, missed: Gap) {
 
   if granted.time > 0 and not has_spares { granted = Refund { verdict: :no_spares } }
 
-  var retired = List<Size>()
-  if must_retire(missed.evidence, granted.time > 0, has_spares) {
-    retired = retired_sheet.changed_since(@sheet)
-    @sheet = retired_sheet
+  is_retiring = must_retire(missed.evidence, granted.time > 0, has_spares)
+  retired = if is_retiring { retired_sheet.changed_since(@sheet) } else { List<Size>() }
+  is_choice = @can_keep(missed) and (@has_choice() or not retired.is_empty())
+  interruption = Interruption {
+    gap: missed,
+    section: @timer.closed.size,
+    was_on_break: @timer.phase is :on_break,
+    refund: granted,
+    retired: [],
   }
 
-  (section, was_on_break) = (@timer.closed.size, @timer.phase is :on_break)
   @timer.charge(missed.length - granted.time)
+  if is_choice { return @unsettled.push(interruption) }
+  if is_retiring { @sheet = retired_sheet }
   @interruptions.push(Interruption {
-    gap: missed,
-    section,
-    was_on_break,
-    refund: granted,
+    ..interruption,
     retired,
     left_open: if missed.evidence is :measured { [] } else { @sheet.exposed(@timer.closed.size) },
   })

@@ -223,6 +223,81 @@ test "with too few spares, a date that hides the time off does gain it" {
   expect sitting.interruptions[0].gap.evidence is :by_date
 }
 
+// Bo has a draft, and a sleep has opened a choice with 9:00 left.
+fn choosing(keep: Keep = :any_boot) -> Sitting {
+  var sitting = begun(samples.paper_with(keep))
+  sitting.write("11")
+  sitting.work(1m)
+  sitting.close_lid(20s)
+  expect sitting.at_stake() == 20_000 and sitting.refunded() == 0
+  sitting
+}
+
+test "while a choice is open, nothing is shown, changed or closed" {
+  var sitting = choosing()
+  before = sitting
+  sitting.proceed()
+  sitting.write("changed")
+  sitting.move_by(1)
+  sitting.take_spare()
+  sitting.close_section()
+  expect sitting == before and sitting.current() is none
+}
+
+test "keeping charges every interruption of the choice, and can't be undone" {
+  var sitting = choosing()
+  as_left = sitting.sheet
+  sitting.reboot(1m)
+  sitting.keep_questions()
+  sitting.take_refund()
+  expect sitting.sheet == as_left and sitting.current_id() == "bin-1"
+  expect sitting.timer.time_left() == 460_000 and sitting.refunded() == 0
+  expect sitting.interruptions.map(each => (each.decision, each.left_open.size))
+    == [(some(Decision.turned_down(20_000)), 0), (some(Decision.turned_down(55_000)), 1)]
+}
+
+test "the interruptions of one choice share the allowance" {
+  var paper = samples.paper_with(:same_boot)
+  paper.policy.allowance = 30_000
+  var sitting = begun(paper)
+  for _ in 0..3 { sitting.close_lid(20s) }
+  sitting.take_refund()
+  sitting.keep_questions()
+  expect sitting.interruptions.map(each => each.refund.time) == [20_000, 10_000, 0]
+  expect sitting.timer.time_left() == 570_000 and sitting.current_id() == "bin-2"
+}
+
+test "there's a choice only if keeping would leave time" {
+  (time, has_choice) = each((599_999ms, true), (10m, false))
+  var sitting = begun(samples.paper_with(:same_boot))
+  sitting.close_lid(time)
+  expect sitting.has_choice() == has_choice
+}
+
+test "the refund is taken for the student when keeping would leave no time" {
+  var sitting = choosing()
+  sitting.kill(519_999ms)
+  expect sitting.has_choice()
+  sitting.catch_up(after_running(sitting.reading(), 1ms), false)
+  expect sitting.interruptions.map(each => each.decision is some(:taken_for_student))
+    == [true, true]
+  expect sitting.timer.time_left() == 20_000 and sitting.sheet.items[0].status == :offered(3)
+}
+
+test "so it is after a reboot under same_boot" {
+  var sitting = choosing(:same_boot)
+  sitting.reboot(1m)
+  expect not sitting.has_choice() and sitting.refunded() == 75_000
+  expect sitting.interruptions.map(each => each.retired.size) == [1, 0]
+}
+
+test "a choice's questions are taken away even if the next interruption closes their section" {
+  var sitting = choosing()
+  sitting.kill(each(9m, 24h))
+  expect sitting.refunded() == 20_000 and sitting.sheet.items[0].status == :offered(3)
+  expect sitting.timer.closed[0] == 600_000
+}
+
 fn check_thinking_time(setup: Setup, steps: [Step]) {
   var student = Trial.new(setup)
   for step in steps {
