@@ -2,10 +2,10 @@
 import printf
 import time
 import ./gap { Gap }
-import ./millis { clock_text }
+import ./millis { Millis, clock_text }
 import ./paper { Cause }
 import ./sheet { Item }
-import ./sitting { Interruption, Sitting }
+import ./sitting { Decision, Interruption, Sitting }
 
 pub fn text(sitting: Sitting) -> Text {
   var lines = summary(sitting)
@@ -20,10 +20,17 @@ pub fn text(sitting: Sitting) -> Text {
   if not replaced.is_empty() { lines += ["", "Replaced questions, which don't count"] }
   for item in replaced { lines += question_lines(sitting, item) }
 
-  lines += ["", "Interruptions: {sitting.interruptions.size}"]
-  for index, interruption in sitting.interruptions {
+  account = sitting.account()
+  lines += ["", "Interruptions: {account.size}"]
+  for index, interruption in account {
+    explanation = if index < sitting.interruptions.size {
+      explain(sitting, interruption)
+    } else {
+      explain_unsettled(interruption)
+    }
+
     lines += ["", "  {index + 1}. {when_and_where(interruption)}"]
-    lines += explain(sitting, interruption).map(line => "     {line}")
+    lines += explanation.map(line => "     {line}")
   }
 
   // The student chose some of this text, and it's going to the instructor's terminal.
@@ -48,6 +55,13 @@ fn summary(sitting: Sitting) -> List<Text> {
 
   lines.push("Breaks: {clock_text(timer.break_used)} of {clock_text(timer.break_limit)}")
   lines.push("Refunded: {clock_text(sitting.refunded())} of {clock_text(sitting.policy.allowance)}")
+  if sitting.has_choice() {
+    lines.push(
+      "A CHOICE IS OPEN, between a refund of {clock_text(sitting.at_stake())} and keeping the "
+        + "questions. That time is neither refunded nor charged yet."
+    )
+  }
+
   lines
 }
 
@@ -93,7 +107,7 @@ fn quoted(content: Str, prefix: Str) -> List<Text> {
   content.lines().map(line => prefix + line.replace("\t", "    "))
 }
 
-fn number(item: Item) -> Text {
+pub fn number(item: Item) -> Text {
   place = item.place else panic("only questions that have a place are reported")
   "{place.section + 1}.{place.position + 1}"
 }
@@ -115,26 +129,57 @@ fn when_and_where(interruption: Interruption) -> Text {
 
 // Says what happened, and what was done about it. The student is shown this too.
 pub fn explain(sitting: Sitting, interruption: Interruption) -> List<Text> {
-  (gap, refund) = (interruption.gap, interruption.refund)
-  var lines: List<Text> = [
-    if gap.has_stopped_runner() { describe(gap.cause) } else { "The computer's date jumped." },
-    bounds(gap),
-    "Refunded {clock_text(refund.time)}, since {refund.verdict.reason}.",
-  ]
+  refund = interruption.refund
+  var lines: List<Text> = ["Refunded {clock_text(refund.time)}, since {refund.verdict.reason}."]
+  if interruption.decision is some(decision) { lines.push(decision_text(decision, refund.time)) }
 
   for index in interruption.retired {
     item = sitting.sheet.items[index]
     lines.push("Question {number(item)} ({item.question.id}) was {outcome(sitting, item)}.")
   }
 
+  how = if interruption.decision is some(:turned_down(_)) {
+    "was KEPT OPEN by the student"
+  } else {
+    "STAYED OPEN, as there were too few spares"
+  }
+
   for index in interruption.left_open {
     item = sitting.sheet.items[index]
     lines.push(
-      "Question {number(item)} ({item.question.id}) STAYED OPEN, as there were too few spares. "
+      "Question {number(item)} ({item.question.id}) {how}. "
         + "Only the date vouches for the time spent on it."
     )
   }
 
+  explain_gap(interruption.gap, lines)
+}
+
+// The same, for an interruption whose choice is open.
+pub fn explain_unsettled(interruption: Interruption) -> List<Text> {
+  refund = interruption.refund
+  explain_gap(interruption.gap, [
+    "Not settled yet. Its refund would be {clock_text(refund.time)}, since {refund.verdict.reason}.",
+  ])
+}
+
+fn decision_text(decision: Decision, refunded: Millis) -> Text {
+  match decision {
+    :taken => "The student took the refund of {clock_text(refunded)}."
+    :taken_for_student => "The refund of {clock_text(refunded)} was taken for the student, "
+      + "who could no longer keep their questions."
+    :turned_down(refund) =>
+      "The student turned down {clock_text(refund)}, and the whole interruption was charged."
+  }
+}
+
+fn explain_gap(gap: Gap, what_was_done: [Text]) -> List<Text> {
+  var lines: List<Text> = [
+    if gap.has_stopped_runner() { describe(gap.cause) } else { "The computer's date jumped." },
+    bounds(gap),
+  ]
+
+  lines.extend(what_was_done)
   if gap.date_jump() is some(jump) {
     lines.push(
       "The date moved on by {clock_text(jump)} MORE, which wasn't charged. "

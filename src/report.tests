@@ -1,9 +1,10 @@
 import ./gap { Reading }
+import ./paper { Keep }
 import ./samples { after_reboot, after_running, after_sleeping, first_reading }
 import ./trial { Absence, Setup, Sighting, Step, Trial, telling_setups, telling_steps }
 
-fn begun() -> Sitting {
-  var sitting = Sitting.new(samples.paper_for("bo"))
+fn begun(keep: Keep = :not_allowed) -> Sitting {
+  var sitting = Sitting.new(samples.paper_with(keep))
   sitting.catch_up(first_reading(), true)
   sitting.proceed()
   sitting
@@ -106,6 +107,59 @@ test "a report names the questions that stayed open over a reboot" {
   sitting.catch_up(now, true)
   expect text(sitting).contains("Question 1.1 (bin-2) STAYED OPEN")
     and text(sitting).contains("Question 1.2 (hex-2) STAYED OPEN")
+}
+
+// Bo has a draft, and one choice is open about a sleep of 20 s and a power cut of 1:00.
+fn choosing() -> Sitting {
+  var sitting = begun(:any_boot)
+  sitting.write("11")
+  awake = after_sleeping(first_reading(), 20s)
+  sitting.catch_up(awake, false)
+  sitting.catch_up(after_reboot(awake, 1m), true)
+  sitting
+}
+
+test "while a choice is open, a report says so, and has the answers as they were left" {
+  report = text(choosing())
+  expect report.contains(
+    "\nRefunded: 0:00 of 10:00\nA CHOICE IS OPEN, between a refund of 1:15 and"
+  )
+  expect report.contains("1.1 bin-1 (binary, 2 points)\n    Write 13 in binary.\n    > 11\n")
+  expect report.contains("Interruptions: 2") and not report.contains("bin-2")
+  expect report.contains("Not settled yet. Its refund would be 0:55, since the policy covers it.")
+}
+
+test "a report says what was turned down, and marks what was kept over a reboot" {
+  var sitting = choosing()
+  sitting.keep_questions()
+  expect text(sitting).ends_with("""
+    Interruptions: 2
+
+      1. 2027-01-15T08:00:00Z to 2027-01-15T08:00:20Z, in section 1
+         The computer was asleep.
+         0:20 went unrecorded, by the system's uptime. At least 0:20 of it was lost.
+         Refunded 0:00, since the student kept their questions.
+         The student turned down 0:20, and the whole interruption was charged.
+
+      2. 2027-01-15T08:00:20Z to 2027-01-15T08:01:20Z, in section 1
+         The computer lost power, or was restarted or changed.
+         1:00 went unrecorded, if the computer's date is right. At least 0:55 of it was lost.
+         Refunded 0:00, since the student kept their questions.
+         The student turned down 0:55, and the whole interruption was charged.
+         Question 1.1 (bin-1) was KEPT OPEN by the student. Only the date vouches for the time spent on it.
+
+    """)
+}
+
+test "a report says who took a refund" {
+  var taken = choosing(), forced = choosing()
+  taken.take_refund()
+  expect text(taken).contains("The student took the refund of 0:20.\n     Question 1.1 (bin-1) was")
+  expect text(taken).ends_with("The student took the refund of 0:55.\n")
+
+  forced.catch_up(after_running(forced.mark?.reading else panic("it has begun"), 9m), true)
+  expect text(forced).contains("The refund of 0:20 was taken for the student")
+  expect text(forced).contains("The refund of 0:55 was taken for the student")
 }
 
 // The rest of this file reads a report as an instructor would, with none of the report's helpers,
