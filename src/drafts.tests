@@ -1,93 +1,18 @@
-// What becomes of a draft after an interruption, from the keys to the report. These tests run the
-// screen without main, since only a fake process can be put to sleep.
-import system { FakeDisk }
-import tasks
+// What becomes of a draft after an interruption, from the keys to the report.
 import unix { FakeProcess, Process }
-import extra/term_ui as ui
-import ./machine { Machine }
 import ./paper { Paper, Question, Section }
-import ./report
-import ./runner { Runner }
 import ./samples
-import ./screen { Screen }
 import ./sitting { Sitting }
 import ./storage
+import ./student {
+  Student, ask, back, begin, boot_id, close_section, confirm, counted, disk_with_boot_id, go_on,
+  report_text, sit,
+}
 
-const boot_id = "/proc/sys/kernel/random/boot_id"
-const go_on = "\x07"
-const close_section = "\x18\x19"
-const ask = "\x0e"
-const confirm = "\x19"
-const back = "\x1b[Z"
 const offer = "Press Ctrl-N"
 const warning = "The draft will stop counting"
 
-fn disk_with_boot_id() -> FakeDisk {
-  var disk = FakeDisk.new()
-  disk.files[boot_id] = copy "first".bytes
-  disk
-}
-
 with Fs, Disk, FileInfo, FileControl = disk_with_boot_id(), Process = FakeProcess.new()
-
-type Student { screen: Screen, session: ui.Session, shown: Text = "" }
-
-// Starts a runner on what the disk has. Any earlier one has been killed.
-fn sit() -> Student {
-  sitting = storage.load("desk")
-  var student = Student {
-    screen: Screen {
-      acknowledged: sitting.interruptions.size,
-      runner: Runner.resume("desk", Machine.identify(), sitting),
-    },
-    session: ui.Session.new((80, 24)),
-  }
-
-  student.press("")
-  student
-}
-
-fn begin(paper: Paper = samples.paper_for("bo")) -> Student {
-  storage.create("desk", Sitting.new(paper))
-  var student = sit()
-  student.press(go_on)
-  student
-}
-
-fn Student.press(edit self, keys: Str) {
-  @session.send_keys(keys)
-  @shown =
-    @session.render((edit provider) => with ui.View = edit provider { @screen.show() }).text()
-}
-
-// A sentence may be wrapped anywhere.
-fn Student.sees(self, text: Str) -> Bool { @shown.words().list().join(" ").contains(text) }
-
-// Returns what's in the box on a question's page, unless that's blank.
-fn Student.answer(self) -> Text? {
-  box = try @shown.cut_text("Your answer").1
-  text =
-    box.lines().filter(line => line.starts_with("│")).map(line => line.replace("│", "")).join("")
-  if text.is_blank() { none } else { text.words().list().join("") }
-}
-
-fn Student.wait(edit self, time: Duration) {
-  end = Clock.monotonic() + time
-  while Clock.monotonic() < end {
-    _ = tasks.sleep(min(4s, end - Clock.monotonic()))
-    @press("")
-  }
-}
-
-fn Student.close_lid(edit self, time: Duration) {
-  Process.time_asleep += time
-  @press("")
-}
-
-fn report_text() -> Text { report.text(storage.load("desk")) }
-
-// The part of the report that's marked.
-fn counted() -> Text { report_text().cut_text("Replaced questions").0 }
 
 // Bo finishes the essay, and touches it up with 0:10 left. Then the lid closes.
 fn interrupted_essay() -> Student {

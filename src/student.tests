@@ -1,0 +1,88 @@
+// A student at the screen, for the tests to share. It runs without main, since only a fake process
+// can be put to sleep.
+import system { FakeDisk }
+import tasks
+import unix { FakeProcess, Process }
+import extra/term_ui as ui
+import ./machine { Machine }
+import ./paper { Paper }
+import ./report
+import ./runner { Runner }
+import ./samples
+import ./screen { Screen }
+import ./sitting { Sitting }
+import ./storage
+
+pub const boot_id = "/proc/sys/kernel/random/boot_id"
+pub const go_on = "\x07"
+pub const close_section = "\x18\x19"
+pub const ask = "\x0e"
+pub const confirm = "\x19"
+pub const back = "\x1b[Z"
+
+pub fn disk_with_boot_id() -> FakeDisk {
+  var disk = FakeDisk.new()
+  disk.files[boot_id] = copy "first".bytes
+  disk
+}
+
+with Process = FakeProcess.new()
+
+pub type Student { screen: Screen, session: ui.Session, pub shown: Text = "" }
+
+// Starts a runner on what the disk has. Any earlier one has been killed.
+pub fn sit() -> Student {
+  sitting = storage.load("desk")
+  var student = Student {
+    screen: Screen {
+      acknowledged: sitting.interruptions.size,
+      runner: Runner.resume("desk", Machine.identify(), sitting),
+    },
+    session: ui.Session.new((80, 24)),
+  }
+
+  student.press("")
+  student
+}
+
+pub fn begin(paper: Paper = samples.paper_for("bo")) -> Student {
+  storage.create("desk", Sitting.new(paper))
+  var student = sit()
+  student.press(go_on)
+  student
+}
+
+pub fn Student.press(edit self, keys: Str) {
+  @session.send_keys(keys)
+  @shown =
+    @session.render((edit provider) => with ui.View = edit provider { @screen.show() }).text()
+}
+
+// A sentence may be wrapped anywhere.
+pub fn Student.sees(self, text: Str) -> Bool { @shown.words().list().join(" ").contains(text) }
+
+// Returns what's in the box on a question's page, unless that's blank.
+pub fn Student.answer(self) -> Text? {
+  box = try @shown.cut_text("Your answer").1
+  text =
+    box.lines().filter(line => line.starts_with("│")).map(line => line.replace("│", "")).join("")
+  if text.is_blank() { none } else { text.words().list().join("") }
+}
+
+pub fn Student.wait(edit self, time: Duration) {
+  end = Clock.monotonic() + time
+  while Clock.monotonic() < end {
+    _ = tasks.sleep(min(4s, end - Clock.monotonic()))
+    @press("")
+  }
+}
+
+pub fn Student.close_lid(edit self, time: Duration) {
+  Process.time_asleep += time
+  @press("")
+}
+
+pub fn report_text() -> Text { report.text(storage.load("desk")) }
+
+// The part of the report that's marked.
+pub fn counted() -> Text { report_text().cut_text("Replaced questions").0 }
