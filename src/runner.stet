@@ -13,7 +13,15 @@ const mark_interval = 1000
 // freeze.
 const max_mark_interval = max_silence - 250
 
-pub type Action = mark | proceed | move_by(Int) | take_spare | close_section | quit
+pub type Action =
+  | mark
+  | proceed
+  | move_by(Int)
+  | take_spare
+  | take_refund
+  | keep_questions
+  | close_section
+  | quit
 
 pub type Runner {
   folder: Path,
@@ -142,6 +150,8 @@ pub fn Runner.act(edit self, action: Action) {
       :proceed => @sitting.proceed()
       :move_by(places) => @sitting.move_by(places)
       :take_spare => @sitting.take_spare()
+      :take_refund => @sitting.take_refund()
+      :keep_questions => @sitting.keep_questions()
       :close_section => @sitting.close_section()
       :quit => @sitting.quit()
     }
@@ -152,8 +162,9 @@ pub fn Runner.act(edit self, action: Action) {
 }
 
 // Changes whenever time alone has changed what the student is looking at.
-fn stage(sitting: Sitting) -> (Size, Size?, Size) {
-  (sitting.timer.closed.size, sitting.timer.open_section(), sitting.interruptions.size)
+fn stage(sitting: Sitting) -> (Size, Size?, Size, Size) {
+  timer = sitting.timer
+  (timer.closed.size, timer.open_section(), sitting.interruptions.size, sitting.unsettled.size)
 }
 
 fn Runner.save(edit self) {
@@ -167,6 +178,8 @@ fn Runner.save(edit self) {
   @trouble = none
   @next_mark = machine.uptime() + mark_interval
   if @sitting.mark is some(mark) and @sitting.timer.time_left() is some(left) {
-    @next_mark = min(@next_mark, mark.reading.uptime + min(left, max_mark_interval))
+    // An open choice ends before its section does.
+    deadline = left - @sitting.at_stake()
+    @next_mark = min(@next_mark, mark.reading.uptime + min(deadline, max_mark_interval))
   }
 }

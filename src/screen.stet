@@ -1,11 +1,12 @@
 // The student's screen and its keys. It draws only from the sitting as it was last saved.
 import extra/term_ui as ui
 import extra/tui { Event, Style }
-import ./millis { clock_text }
+import ./millis { Millis, clock_text }
+import ./paper { Keep }
 import ./report
 import ./runner { Runner }
-import ./sheet { Status }
-import ./sitting { Sitting }
+import ./sheet { Item, Status }
+import ./sitting { Interruption, Sitting }
 
 const tick = 100ms
 const last_minute = 60_000
@@ -18,12 +19,18 @@ pub data Screen {
   acknowledged: Size,          // how many of the interruptions the student has been told of
   closing: Size? = none,       // the section that they've been asked about closing
   is_giving_up: Bool = false,  // whether their last key asked to give up a draft for its spare
+  request: Request? = none,    // what their last key asked for, in an open choice
 }
+
+// A request lapses when another interruption joins the choice.
+pub data Request { is_keeping: Bool, interruptions: Size }
 
 type Page =
   | trouble  // the sitting can't be saved
   | cover    // before a section, or after an interruption
   | question(index: Size)
+  | choice
+  | confirm_choice(is_keeping: Bool)
   | confirm_close
   | confirm_spare
   | finished
@@ -31,10 +38,25 @@ type Page =
 fn Screen.page(self) -> Page {
   sitting = @runner.saved() else return :trouble
   if sitting.timer.phase is :finished { return :finished }
+  if sitting.has_choice() {
+    request = @request else return :choice
+    if request.interruptions != sitting.unsettled.size { return :choice }
+    return :confirm_choice(request.is_keeping)
+  }
+
   index = sitting.current() else return :cover
-  if sitting.interruptions.size > @acknowledged { return :cover }
+  if not news(sitting, @acknowledged).is_empty() { return :cover }
   if @is_giving_up { return :confirm_spare }
   if @closing == sitting.timer.open_section() { :confirm_close } else { :question(index) }
+}
+
+// Returns the settled interruptions that the student hasn't been told of. One who made a choice was
+// told of all up to then, in its notice.
+fn news(sitting: Sitting, acknowledged: Size) -> [Interruption] {
+  recent = sitting.interruptions[acknowledged..]
+  chosen = recent.find_last_where(each => each.decision is some(:taken | :turned_down(_)))
+    else return recent
+  recent[chosen + 1..]
 }
 
 pub fn Screen.show(edit self) {
@@ -47,6 +69,9 @@ pub fn Screen.show(edit self) {
     show_header(sitting, @runner.time_left())
     match page {
       :question(index) => show_question(sitting, index)
+      :choice => show_choice(sitting, @acknowledged, @time_left_in_choice())
+      :confirm_choice(is_keeping) =>
+        show_choice_warning(sitting, is_keeping, @time_left_in_choice())
       :confirm_close => show_confirmation(sitting)
       :confirm_spare => show_spare_warning()
       :cover | :finished => show_cover(sitting, @acknowledged)
@@ -65,6 +90,8 @@ pub fn Screen.show(edit self) {
 table help(page: Page) -> Str {
   :question(_)          => "Tab next  Shift-Tab back  PgUp/PgDn scroll  Ctrl-X close section  Ctrl-Q quit"
   :cover                => "Ctrl-G go on  Ctrl-Q quit"
+  :choice               => "Ctrl-R take the refund  Ctrl-K keep the questions  PgUp/PgDn scroll  Ctrl-Q quit"
+  :confirm_choice(_)    => "Ctrl-Y confirm  Any other key: go back"
   :confirm_close        => "Ctrl-Y close it  Any other key: go back"
   :confirm_spare        => "Ctrl-Y take the new question  Any other key: go back"
   :finished or :trouble => "Ctrl-Q quit"
@@ -77,6 +104,7 @@ fn Screen.handle(edit self, event: Event) -> Bool {
 
   // An interruption cancels this too, since it takes a key to leave its notice.
   @is_giving_up = false
+  @request = none
   match (page, event) {
     (_, :key(:char('q' | 'c'), :ctrl)) => ui.quit()
     (_, :key(:char('z'), :ctrl)) => {}  // Suspending would only cost the student time.
@@ -95,6 +123,13 @@ fn Screen.handle(edit self, event: Event) -> Bool {
       @is_giving_up = true
     (:confirm_spare, :key(:char('y'), :ctrl)) => @runner.act(:take_spare)
     (:confirm_spare, _) => {}
+    (:choice, :key(:char('r'), :ctrl)) => @ask(is_keeping: false)
+    (:choice, :key(:char('k'), :ctrl)) => @ask(is_keeping: true)
+    (:confirm_choice(is_keeping), :key(:char('y'), :ctrl)) => {
+      @closing = none
+      @runner.act(if is_keeping { :keep_questions } else { :take_refund })
+    }
+    (:confirm_choice(_), _) => {}
     (:confirm_close, :key(:char('y'), :ctrl)) => @runner.act(:close_section)
     (:confirm_close, _) => @closing = none
     else => return false
@@ -102,6 +137,18 @@ fn Screen.handle(edit self, event: Event) -> Bool {
 
   true
 }
+
+fn Screen.ask(edit self, is_keeping: Bool) {
+  sitting = @runner.saved() else panic("a choice's page is saved")
+  @request = Request { is_keeping, interruptions: sitting.unsettled.size }
+}
+
+fn Screen.time_left_in_choice(self) -> Millis {
+  @runner.time_left() else panic("a choice's section is open")
+}
+
+// A countdown shows 0:00 only when the time is up.
+fn countdown(left: Millis) -> Text { clock_text(left.round_up(1000)) }
 
 fn show_header(sitting: Sitting, time_left: Size?) {
   ui.row(gap: 2, () => {
@@ -111,7 +158,7 @@ fn show_header(sitting: Sitting, time_left: Size?) {
       style = if left <= last_minute { alert } else { bold }
 
       // The time comes first, since a label that doesn't fit loses its end.
-      ui.label("{clock_text(left.round_up(1000))} left in {what}", style: style)
+      ui.label("{countdown(left)} left in {what}", style: style)
     }
   })
 
@@ -127,12 +174,72 @@ fn section_name(sitting: Sitting) -> Text {
 fn show_cover(sitting: Sitting, acknowledged: Size) {
   ui.scroll("cover", () => {
     ui.text(cover_text(sitting))
-    for interruption in sitting.interruptions[acknowledged..] {
+    for interruption in news(sitting, acknowledged) {
       ui.label("")
       ui.label("Your exam was interrupted.", style: bold)
       ui.text(report.explain(sitting, interruption).join("\n"))
     }
   })
+}
+
+fn show_choice(sitting: Sitting, acknowledged: Size, time_left: Millis) {
+  ui.label("Your exam was interrupted. Choose how to go on. The clock is running.", style: bold)
+  ui.text("Ctrl-R: {choice_text(sitting, false, time_left)}")
+  ui.text("Ctrl-K: {choice_text(sitting, true, time_left)}")
+  ui.text("If the time for keeping runs out, the refund is taken for you.")
+  ui.scroll("choice", () => {
+    ui.label("")
+    ui.text(consequences(sitting, is_keeping: false))
+    ui.text(consequences(sitting, is_keeping: true))
+    for interruption in news(sitting, acknowledged) {
+      ui.label("")
+      ui.text(report.explain(sitting, interruption).join("\n"))
+    }
+
+    for interruption in sitting.unsettled {
+      ui.label("")
+      ui.text(report.explain_unsettled(interruption).join("\n"))
+    }
+  })
+}
+
+fn show_choice_warning(sitting: Sitting, is_keeping: Bool, time_left: Millis) {
+  ui.text(choice_text(sitting, is_keeping, time_left), style: alert)
+  ui.text("This can't be undone. Press Ctrl-Y to confirm it.", style: alert)
+  ui.label("")
+  ui.text(consequences(sitting, is_keeping))
+  ui.spacer()
+}
+
+// The time left is the section's, which the refund hasn't been charged to.
+fn choice_text(sitting: Sitting, is_keeping: Bool, time_left: Millis) -> Text {
+  refund = sitting.at_stake()
+  if is_keeping {
+    "Keep your questions, which leaves {countdown(max(time_left - refund, 0))}."
+  } else {
+    "Take the refund of {clock_text(refund)}, which leaves {countdown(time_left)}."
+  }
+}
+
+fn consequences(sitting: Sitting, is_keeping: Bool) -> Text {
+  if is_keeping {
+    return "If you keep your questions, they stay as you left them, and the refund is gone."
+  }
+
+  var text = "If you take the refund:"
+  for index in sitting.sheet.section(sitting.timer.closed.size) {
+    item = sitting.sheet.items[index]
+    if item.is_editable() { text.add("\n  Question {report.number(item)} {fate(item)}.") }
+  }
+
+  text
+}
+
+// There's a choice only when the spares are enough.
+fn fate(item: Item) -> Text {
+  if item.status is :answered { return "is locked, and its answer counts" }
+  if item.answer.is_blank() { return "is replaced by a new question" }
+  "is locked as a draft, which counts. You're offered a spare"
 }
 
 fn cover_text(sitting: Sitting) -> Text {
@@ -166,8 +273,25 @@ fn instructions(sitting: Sitting) -> Text {
     question, unseen, until the section closes. If you take it with Ctrl-N, the
     draft stops counting. If there are too few spare questions for all that,
     nothing is refunded.
-
+    {choice_instructions(sitting.policy.keep)}
     Press Ctrl-G to begin.
+    """
+}
+
+fn choice_instructions(keep: Keep) -> Text {
+  exception = match keep {
+    :not_allowed => return ""
+    :same_boot => "the computer was restarted"
+    :any_boot => "the clock was set back"
+  }
+
+  """
+
+    Before questions are locked or replaced, you choose, with the clock running.
+    Ctrl-R takes the refund. Ctrl-K keeps your questions, and charges the whole
+    outage. You can't keep them if that would leave you no time, or if
+    {exception}.
+
     """
 }
 

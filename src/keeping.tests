@@ -1,0 +1,234 @@
+// The choice between a refund and the questions, from the keys to the report.
+import clock { FakeClock }
+import tasks
+import unix { FakeProcess, Process }
+import ./machine
+import ./paper { Keep, Paper }
+import ./samples { paper_with }
+import ./sitting { Sitting }
+import ./storage
+import ./student {
+  Student, ask, back, begin, boot_id, close_section, confirm, counted, disk_with_boot_id, go_on,
+  report_text, sit,
+}
+
+const take_refund = "\x12"
+const keep = "\x0b"
+const offer = "Press Ctrl-N"
+
+with Clock = FakeClock.new()
+with Fs, Disk, FileInfo, FileControl = disk_with_boot_id(), Process = FakeProcess.new()
+
+// The power fails, and the runner is started again when the new boot has this uptime.
+fn reboot(time: Duration, uptime: Duration) -> Student {
+  _ = tasks.sleep(time)
+  Fs.files[boot_id].push('+')
+  Process.time_asleep += uptime - 1ms * machine.uptime()
+  sit()
+}
+
+fn Student.is_offered(self, refund: Str, with_refund: Str, with_questions: Str) -> Bool {
+  @sees("Ctrl-R: Take the refund of {refund}, which leaves {with_refund}.")
+    and @sees("Ctrl-K: Keep your questions, which leaves {with_questions}.")
+}
+
+// Bo has typed "The cache" with 2:00 left, and the power fails.
+fn cut_off_essay(setting: Keep = :any_boot, outage: Duration = 1m) -> Student {
+  var student = begin(paper_with(setting))
+  student.press(close_section + go_on + "The cache")
+  student.wait(18m)
+  reboot(outage, 30s)
+}
+
+// Bo has typed these keys, and has 9:00 left.
+fn a_minute_in(keys: Str, setting: Keep = :any_boot) -> Student {
+  var student = begin(paper_with(setting))
+  student.press(keys)
+  student.wait(1m)
+  student
+}
+
+test "a student turns a refund down, and finishes the essay" {
+  var student = cut_off_essay()
+  expect student.is_offered("0:55", "1:55", "1:00") and student.sees("Question 2.1 is locked")
+  expect not student.sees("Why") and not student.sees("disk-2")
+  notice = student.shown
+  student.press(go_on + "typing\t" + close_section + ask + confirm)
+  expect student.shown == notice
+
+  student.press(keep + confirm + " was not synced")
+  expect student.sees("1:00 left") and student.sees("Why can a power cut")
+  student.wait(1s)
+  text = report_text()
+  expect text.contains("2.1 disk-1 (disks, 10 points)\n")
+  expect text.contains("> The cache was not synced\n") and text.contains("Refunded: 0:00 of 10:00")
+  expect text.contains("Interruptions: 1") and text.contains("turned down 0:55")
+  expect text.contains("(disk-1) was KEPT OPEN")
+  expect not text.contains("STAYED OPEN") and not text.contains("disk-2")
+}
+
+test "taking the refund gives what an exam with no choice does" {
+  setting = each(Keep.all)
+  var student = cut_off_essay(setting)
+  expect student.sees("Ctrl-K") == (setting is :any_boot)
+  student.press(if setting is :any_boot { take_refund + confirm } else { go_on })
+  expect student.sees("1:55 left") and student.sees("it counts") and student.sees(offer)
+  expect counted().contains("> The cache\n") and counted().contains("Refunded: 0:55 of")
+}
+
+test "each interruption that comes after a choice has its own" {
+  var student = a_minute_in("1101\t", :same_boot)
+  student.close_lid(20s)
+  expect student.is_offered("0:20", "9:00", "8:40")
+  expect student.sees("Question 1.1 is locked, and") and student.sees("Question 1.2 is replaced")
+  student.press(take_refund + "x" + confirm)
+  expect student.is_offered("0:20", "9:00", "8:40")
+  student.press(keep + confirm)
+  expect student.sees("Write 0x2F") and student.sees("No answer yet")
+
+  student.close_lid(30s)
+  student.press(take_refund + confirm)
+  expect student.sees("8:40 left") and student.sees("Write 0x3C")
+  text = report_text()
+  expect text.contains("bin-1 (binary, 2 points, locked") and text.contains("1.2 hex-2")
+  expect text.contains("Refunded: 0:30 of") and not text.contains("KEPT OPEN")
+}
+
+test "later interruptions join an open choice" {
+  var student = a_minute_in("11")
+  student.close_lid(20s)
+  _ = tasks.sleep(10s)
+  student = sit()
+  student.close_lid(6m)
+  expect student.is_offered("5:20", "7:50", "2:30")
+  text = report_text()
+  expect text.contains("A CHOICE IS OPEN") and text.contains("Refunded: 0:00 of")
+  expect counted().contains("> 11\n") and not text.contains("bin-2")
+
+  (key, left) = each((take_refund, "7:50"), (keep, "2:30"))
+  student.press(key + confirm)
+  expect student.sees("{left} left") and student.sees("Write 13")
+  expect report_text().contains("Interruptions: 3") and not report_text().contains("CHOICE")
+}
+
+test "the refund is taken for a student who lets the time for keeping run out" {
+  var student = cut_off_essay()
+  student.wait(15s)
+  expect student.is_offered("0:55", "1:40", "0:45")
+  student.press(keep)
+  student.wait(44_900ms)
+  expect student.sees("Keep your questions, which leaves 0:01")
+
+  // Ctrl-Y may be the first to find that out.
+  _ = tasks.sleep(100ms)
+  student.press(each("", confirm))
+  expect student.sees("The refund of 0:55 was taken for the student") and student.sees("0:55 left")
+  notice = student.shown
+  student.press(confirm)
+  expect student.shown == notice and report_text().contains("was taken for the student")
+  student.press(go_on)
+  expect student.sees("it counts") and student.sees(offer)
+}
+
+test "there's no choice if keeping would leave no time" {
+  student = cut_off_essay(outage: 2m)
+  expect student.sees("Refunded 1:55") and student.sees("1:55 left") and not student.sees("Ctrl-K")
+}
+
+test "a reboot with no refund has a choice too" {
+  _ = a_minute_in("11")
+  var student = reboot(10s, 10s)
+  expect student.is_offered("0:00", "8:50", "8:50")
+  (key, answer) = each((keep, "1101"), (take_refund, "11"))
+  student.press(key + confirm + "01")
+  expect student.sees("8:50 left") and student.answer() == answer
+}
+
+test "the refund is taken for a student whose clock is caught being set back" {
+  var student = a_minute_in("11")
+  student.close_lid(20s)
+  Clock.ms -= 3_600_000
+  student = reboot(10s, 10s)
+  expect student.sees("The refund of 0:20 was taken for the student") and student.sees("8:50 left")
+  student.press(keep + confirm + go_on)
+  expect student.sees("it counts") and student.sees(offer)
+}
+
+test "no question is shown until the choice has been saved" {
+  var student = cut_off_essay()
+  student.press(each(keep, take_refund))
+  Fs.free_bytes = 0
+  student.press(confirm)
+  expect student.sees("NOT SAVED") and not student.sees("Why")
+
+  Fs.free_bytes = 1_000_000
+  student = sit()
+  expect student.is_offered("0:55", "1:55", "1:00")
+  student.press(keep + confirm)
+  expect student.sees("Why can a power cut")
+
+  student = sit()
+  expect not student.sees("Ctrl-K") and report_text().contains("Refunded: 0:00 of")
+  student.press(go_on + " again")
+  expect student.answer() == "Thecacheagain"
+}
+
+test "an interruption that takes no question away has no choice" {
+  var resting = a_minute_in(close_section)
+  resting.close_lid(20s)
+  expect resting.sees("Refunded 0:20") and not resting.sees("Ctrl-K")
+}
+
+test "nor has one for which the spares are too few" {
+  var student = begin(Paper { ..paper_with(:any_boot), spares: [] })
+  student.press("11")
+  student.close_lid(20s)
+  expect student.sees("9:40 left") and not student.sees("Ctrl-K")
+  student.press(go_on + "01")
+  expect student.answer() == "1101"
+}
+
+test "any other key cancels the confirmation" {
+  var student = a_minute_in("11")
+  student.close_lid(20s)
+  student.press(each(keep, take_refund))
+  expect student.sees("This can't be undone") and not student.sees("Write")
+  student.press(each("y", "\r", "\t", keep, take_refund, go_on, "\x1a", "\x1b[200~y\x1b[201~"))
+  student.press(confirm)
+  expect student.is_offered("0:20", "9:00", "8:40")
+}
+
+test "so does an interruption, even one that Ctrl-Y is the first to find" {
+  var student = a_minute_in("11")
+  student.close_lid(20s)
+  student.press(each(keep, take_refund))
+  Process.time_asleep += 20s
+  student.press(each("", confirm))
+  student.press(confirm)
+  expect student.is_offered("0:40", "9:00", "8:20")
+}
+
+test "a choice doesn't lead back to a question about closing the section" {
+  var student = a_minute_in("11\x18")
+  student.close_lid(20s)
+  student.press(each(keep, take_refund) + confirm + confirm)
+  expect student.sees("Write 13 in binary.") and student.answer() == "11"
+}
+
+test "keeping leaves an earlier offer standing" {
+  var student = a_minute_in("11")
+  student.close_lid(20s)
+  student.press(take_refund + confirm + "\t4")
+  student.close_lid(20s)
+  expect student.sees("Question 1.2 is locked as a draft") and not student.sees("Question 1.1")
+  student.press(keep + confirm + "7" + back + ask + confirm)
+  expect student.sees("Write 22 in binary.") and counted().contains("> 47\n")
+}
+
+test "the instructions explain the choice where there is one, and fit the screen" {
+  setting = each(Keep.all)
+  storage.create("desk", Sitting.new(paper_with(setting)))
+  student = sit()
+  expect student.sees("Ctrl-K keeps your questions") == (setting is not :not_allowed)
+  expect student.sees("1. Numbers") and student.sees("Press Ctrl-G to begin")
+}
