@@ -1,7 +1,10 @@
 import ./gap { Reading }
 import ./paper { Keep }
 import ./samples { after_reboot, after_running, after_sleeping, first_reading }
-import ./trial { Absence, Setup, Sighting, Step, Trial, telling_setups, telling_steps }
+import ./trial {
+  Absence, Setup, Sighting, Step, Trial, choice_setups, choice_steps, runs_in_a_choice,
+  telling_setups, telling_steps,
+}
 
 fn begun(keep: Keep = :not_allowed) -> Sitting {
   var sitting = Sitting.new(samples.paper_with(keep))
@@ -256,19 +259,29 @@ fn check_interruption(
     }
   )
 
-  expect entry.lines[3].starts_with("     Refunded {as_clock(absence.uncharged)}, since")
-  expect entry.lines.size
-    == 4 + absence.taken_away.size + absence.left_open.size + min(absence.date_jump, 1)
+  refund = as_clock(absence.uncharged)
+  told: List<Text> = match absence.choice {
+    :not_offered => ["Refunded {refund}, since"]
+    :open => ["Not settled yet. Its refund would be {refund}, since"]
+    :taken => ["Refunded {refund}, since", "The student took the refund of {refund}."]
+    :taken_for_student => ["Refunded {refund}, since", "The refund of {refund} was taken for"]
+    :turned_down => ["Refunded 0:00, since", "The student turned down {refund},"]
+  }
+
+  for index, start in told { expect entry.lines[3 + index].starts_with("     {start}") }
+  rest = entry.lines[3 + told.size..]
+  expect rest.size == absence.taken_away.size + absence.left_open.size + min(absence.date_jump, 1)
   for index, id in absence.left_open {
-    expect entry.lines[4 + index].contains("({id}) STAYED OPEN")
+    mark = if absence.choice is :turned_down { "was KEPT OPEN" } else { "STAYED OPEN" }
+    expect rest[index].contains("({id}) {mark}") and rest[index].contains("Only the date vouches")
   }
 
   if absence.date_jump > 0 {
-    expect entry.lines[4].contains("moved on by {as_clock(absence.date_jump)} MORE")
+    expect rest[0].contains("moved on by {as_clock(absence.date_jump)} MORE")
   }
 
   for index, (id, status) in absence.taken_away {
-    line = entry.lines[4 + index]
+    line = rest[index]
     expect line.contains("({id}) was {if status is :replaced(_) { "replaced" } else { "locked" }}")
     expect line.contains("offered") == (status is :offered(_))
     if status is :offered(_) {
@@ -296,7 +309,7 @@ fn check_figures(report: Str, sitting: Sitting) {
   }
 
   account = entries(report).filter(entry => entry.heading.starts_with("Interruptions"))
-  for index, interruption in sitting.interruptions {
+  for index, interruption in sitting.account() {
     expect account[index].lines[2].contains("At least {as_clock(interruption.gap.outage)} of")
       or interruption.gap.evidence is :lower_bound
     expect account[index].lines[3].contains(match interruption.refund.verdict {
@@ -325,8 +338,9 @@ fn check_report(setup: Setup, steps: [Step]) {
 
       // Whatever gave the student time with a question that wasn't charged, the report points to
       // it.
-      if seen.hidden > 0 and student.can_answer(item) {
+      if seen.hidden > 0 and student.can_answer(item) and not student.is_choosing() {
         expect report.contains("({item.question.id}) STAYED OPEN")
+          or (setup.keep is :any_boot and report.contains("({item.question.id}) was KEPT OPEN"))
       }
     } else {
       // The student may have typed anything, even this.
@@ -342,9 +356,10 @@ fn check_report(setup: Setup, steps: [Step]) {
     check_interruption(account[index], index + 1, absence, student.sightings)
   }
 
-  refunded = student.absences.sum(absence => absence.uncharged)
+  refunded = student.absences.sum(absence => absence.refunded())
   expect report.contains("\nRefunded: {as_clock(refunded)} of 10:00\n")
   expect report.contains("\nNOT FINISHED") == student.sitting.timer.is_running()
+  expect report.contains("\nA CHOICE IS OPEN") == student.is_choosing()
   check_figures(report, student.sitting)
 }
 
@@ -368,6 +383,11 @@ test "a report holds all that happened after a spare was offered" {
       check_report(setup, [:type_more("x"), :close_lid(30), first, second, third])
     }
   }
+}
+
+test "a report holds all that happened in a choice" {
+  setup = each(choice_setups())
+  for run in runs_in_a_choice(each(choice_steps())) { check_report(setup, run) }
 }
 
 test "a report keeps whatever is typed, even in a question that's then taken away" (

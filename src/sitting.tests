@@ -1,6 +1,8 @@
 import ./samples { after_reboot, after_running, after_sleeping, first_reading }
 import ./sheet { Status }
-import ./trial { Setup, Step, Trial, telling_setups, telling_steps }
+import ./trial {
+  Setup, Step, Trial, choice_setups, choice_steps, runs_in_a_choice, telling_setups, telling_steps,
+}
 
 // Bo has 10 minutes for bin-1 and hex-1, 5 for a break and 20 for disk-1.
 fn begun(paper: Paper = samples.paper_for("bo")) -> Sitting {
@@ -307,12 +309,13 @@ fn check_thinking_time(setup: Setup, steps: [Step]) {
       sighting = student.sightings.get(item.question.id)
       expect item.is_seen() == (sighting is not none) and item.answer == (sighting?.typed else "")
 
-      // All the real time with a question that can still be answered has been charged.
+      // All the real time with a question that can still be answered has been charged, or will be
+      // if the question is kept.
       if sighting is some(seen)
           and seen.section >= sitting.timer.closed.size
           and item.status is not :locked | :replaced(_) | :offered(_) {
         thought = student.time - seen.time - seen.hidden
-        expect thought <= student.charged() - seen.charged
+        expect thought <= student.charged() + student.at_stake() - seen.charged
         expect thought
           < if seen.section == 1 {
             1_200_000
@@ -326,7 +329,7 @@ fn check_thinking_time(setup: Setup, steps: [Step]) {
 
     if sitting.timer.is_running() {
       uncharged = student.shown_time - student.charged()
-      expect uncharged == sitting.refunded() and uncharged <= 600_000
+      expect uncharged == sitting.refunded() + student.at_stake() and uncharged <= 600_000
     }
   }
 }
@@ -353,5 +356,51 @@ test "no short run of steps after an offer buys thinking time" {
     for third in steps {
       check_thinking_time(setup, [:type_more("x"), :close_lid(30), first, second, third])
     }
+  }
+}
+
+test "no short run of steps in a choice buys thinking time" {
+  setup = each(choice_setups())
+  for run in runs_in_a_choice(each(choice_steps())) { check_thinking_time(setup, run) }
+}
+
+// The twin's exam has no choice. It stays on its notice for as long as the student stays on theirs.
+fn check_against_twin(setup: Setup, steps: [Step]) {
+  var student = Trial.new(setup), twin = Trial.new(Setup { ..setup, keep: :not_allowed })
+  for step in steps {
+    match step {
+      :keep_questions => continue
+      :take_refund => if student.is_choosing() { twin.perform(:proceed) }
+      :type_more(_)
+        | :move_on
+        | :move_back
+        | :proceed
+        | :take_spare
+        | :close_section => if not student.is_choosing() { twin.perform(step) }
+      else => twin.perform(step)
+    }
+
+    student.perform(step)
+    sitting = student.sitting
+    if sitting.has_choice() { continue }
+    expect twin.sitting == Sitting {
+      ..sitting,
+      policy: twin.sitting.policy,
+      interruptions: sitting.interruptions.map(each => Interruption { ..each, decision: none }),
+    }
+  }
+}
+
+test "a student who never keeps their questions gets just what they would with no choice" (
+  setup: Setup,
+  steps: List<Step>,
+) {
+  check_against_twin(setup, steps + [Step.take_refund])
+}
+
+test "so they do after any short run of steps in a choice" {
+  setup = each(choice_setups())
+  for run in runs_in_a_choice(each(choice_steps())) {
+    check_against_twin(setup, run + [Step.take_refund])
   }
 }

@@ -2,7 +2,7 @@
 // keeps their own books, of real time and of what happened, to hold the sitting and its report
 // against.
 import ./gap { Reading }
-import ./paper { Cause, Question }
+import ./paper { Cause, Keep, Question }
 import ./samples { after_reboot, after_running, after_sleeping, first_reading }
 import ./sheet { Item, Status }
 import ./sitting { Sitting }
@@ -16,6 +16,7 @@ pub data Setup {
   covers_kills: Bool,
   covers_the_rest: Bool,  // freezes and quits
   missing_spares: SpareCount,
+  keep: Keep = :not_allowed,
 }
 
 // What the student does to the computer's date.
@@ -31,6 +32,8 @@ pub type Step =
   | move_back
   | proceed
   | take_spare
+  | take_refund
+  | keep_questions
   | close_section
   | set_date(Trick)
   | kill(Seconds)
@@ -72,17 +75,40 @@ pub fn telling_setups() -> List<Setup> {
   ]
 }
 
+// Returns every run of three steps that begins with this one, after a sleep has opened a choice.
+pub fn runs_in_a_choice(first: Step) -> List<List<Step>> {
+  var runs = List<List<Step>>()
+  for second in choice_steps() {
+    for third in choice_steps() {
+      runs.push([:type_more("x"), :close_lid(30), first, second, third])
+    }
+  }
+
+  runs
+}
+
+pub fn choice_steps() -> List<Step> { telling_steps() + [Step.take_refund, :keep_questions] }
+
+pub fn choice_setups() -> List<Setup> {
+  [
+    Setup { ..telling_setups()[0], keep: :any_boot },
+    Setup { ..telling_setups()[1], keep: :same_boot },
+  ]
+}
+
 // A question that has been on the screen.
 pub data Sighting {
   question: Question,
   section: Size,
   time: Int,        // the real time when it was first shown
   charged: Int,     // what had been charged by then
-  hidden: Int = 0,  // the time since then that a date hid, while the spares were too few
+  hidden: Int = 0,  // the time since then that a date hid, where README.md admits to that
   typed: Text = "",
   is_finished: Bool = false,
   is_given_up: Bool = false,
 }
+
+pub type Choice = not_offered | open | taken | taken_for_student | turned_down
 
 // A time when the runner wasn't marking time.
 pub data Absence {
@@ -95,9 +121,14 @@ pub data Absence {
   is_caught: Bool,  // the date was too early for the uptime
   length: Int,      // as far as the clocks show it
   date_jump: Int,   // what the date was set ahead by, if that's all that happened
-  uncharged: Int,
+  uncharged: Int,   // at the time, and so before any refund was turned down
+  choice: Choice,
   taken_away: List<(Text, Status)>,  // each question's id, and what became of it then
   left_open: List<Text>,  // the ids of seen questions that can still be answered after a reboot
+}
+
+pub fn Absence.refunded(self) -> Int {
+  if @choice is :open | :turned_down { 0 } else { @uncharged }
 }
 
 // Times are in milliseconds.
@@ -111,7 +142,7 @@ pub type Trial {
 }
 
 pub fn Trial.new(setup: Setup) -> Trial {
-  var paper = samples.paper_for("bo")
+  var paper = samples.paper_with(setup.keep)
   if setup.has_short_section { paper.sections[0].time = 60_000 }
   if setup.covers_kills { paper.policy.causes.push(:kill) }
   if setup.covers_the_rest { paper.policy.causes += [Cause.freeze, :quit] }
@@ -127,6 +158,12 @@ pub fn Trial.charged(self) -> Int {
   @sitting.timer.closed.sum() + @sitting.timer.used + @sitting.timer.break_used
 }
 
+pub fn Trial.is_choosing(self) -> Bool { @absences.any(absence => absence.choice is :open) }
+
+pub fn Trial.at_stake(self) -> Int {
+  @absences.sum(absence => if absence.choice is :open { absence.uncharged } else { 0 })
+}
+
 pub fn Trial.perform(edit self, step: Step) {
   match step {
     :think(seconds) => for _ in 0..seconds { @pass(1, after_running(@clocks, 1s), none) }
@@ -135,6 +172,12 @@ pub fn Trial.perform(edit self, step: Step) {
     :move_back => @move_by(-1)
     :proceed => @sitting.proceed()
     :take_spare => @take_spare()
+    :take_refund => {
+      in_play = @in_play()
+      @sitting.take_refund()
+      @record_refund(:taken, in_play)
+    }
+    :keep_questions => @keep_questions()
     :close_section => @sitting.close_section()
     :set_date(trick) => {
       now = with_trick(@clocks, trick)
@@ -153,7 +196,9 @@ pub fn Trial.perform(edit self, step: Step) {
     }
   }
 
+  expect @sitting.has_choice() == @is_choosing()
   if @sitting.current() is some(index) {
+    expect not @is_choosing()
     question = @sitting.sheet.items[index].question
     first = Sighting {
       question,
@@ -216,6 +261,42 @@ fn Trial.take_spare(edit self) {
   @sitting.take_spare()
 }
 
+fn Trial.keep_questions(edit self) {
+  (as_left, kept) = (@sitting.sheet, @answerable())
+  @sitting.keep_questions()
+  expect @sitting.sheet == as_left
+  for edit absence in @absences {
+    if absence.choice is not :open { continue }
+    absence.choice = :turned_down
+    if absence.has_rebooted { absence.left_open = kept }
+  }
+}
+
+// Ends any open choice. It was its first absence that took the questions away.
+fn Trial.record_refund(edit self, choice: Choice, in_play: [Text]) {
+  first = @absences.find_where(absence => absence.choice is :open) else return
+  @absences[first].taken_away = @taken_away(in_play)
+  for edit absence in @absences[first..] { absence.choice = choice }
+}
+
+fn Trial.in_play(self) -> List<Text> {
+  @sitting.sheet.items
+    .filter(item => item.status is :open | :answered)
+    .map(item => copy item.question.id)
+}
+
+fn Trial.taken_away(self, in_play: [Text]) -> List<(Text, Status)> {
+  @sitting.sheet.items
+    .filter(
+      item => item.status is :locked | :replaced(_) | :offered(_) and in_play.has(item.question.id)
+    )
+    .map(item => (copy item.question.id, item.status))
+}
+
+fn Trial.answerable(self) -> List<Text> {
+  @sitting.sheet.items.filter(item => @can_answer(item)).map(item => copy item.question.id)
+}
+
 // Whether the student has seen the question, and can still change its answer.
 pub fn Trial.can_answer(self, item: Item) -> Bool {
   @sightings.get(item.question.id)?.section == @sitting.timer.closed.size
@@ -247,17 +328,34 @@ fn Trial.pass(edit self, seconds: Int, now: Reading, cause: Cause?) {
   length = if has_rebooted { max(by_date, uptime) } else { seconds * 1000 }
   is_caught = has_rebooted and by_date < uptime - 5000
 
-  // This is the one way to gain time that README.md admits to.
-  if has_rebooted and not is_caught and @lacks_spares() {
+  before = @sitting.timer
+  is_allowed = match @sitting.policy.keep {
+    :not_allowed => false
+    :same_boot => not has_rebooted
+    :any_boot => not is_caught
+  }
+
+  can_keep = is_allowed
+    and before.phase is :in_section
+    and before.used + @at_stake() + length < before.limits[before.closed.size]
+
+  // These are the two ways to gain time that README.md admits to.
+  if has_rebooted and not is_caught and (@lacks_spares() or can_keep) {
     for _, edit sighting in @sightings { sighting.hidden += max(seconds * 1000 - length, 0) }
   }
 
-  before = @sitting.timer
-  in_play = @sitting.sheet.items
-    .filter(item => item.status is :open | :answered)
-    .map(item => copy item.question.id)
+  var in_play = @in_play()
+  can_lose_questions = not @answerable().is_empty() and not @lacks_spares()
   charged = @charged()
   @sitting.catch_up(now, cause is :kill | :reboot | :quit)
+  if @is_choosing() and not can_keep {
+    @record_refund(:taken_for_student, in_play)
+    in_play.clear()
+  }
+
+  uncharged = if @sitting.timer.is_running() { length - (@charged() - charged) } else { 0 }
+  has_choice =
+    can_keep and (@is_choosing() or (can_lose_questions and (has_rebooted or uncharged > 0)))
   if before.is_running() and cause is some(why) {
     @absences.push(Absence {
       cause: why,
@@ -269,16 +367,10 @@ fn Trial.pass(edit self, seconds: Int, now: Reading, cause: Cause?) {
       is_caught,
       length,
       date_jump: max(by_date - length, 0),
-      uncharged: if @sitting.timer.is_running() { length - (@charged() - charged) } else { 0 },
-      taken_away: @sitting.sheet.items
-        .filter(
-          item => item.status is :locked | :replaced(_) | :offered(_)
-            and in_play.has(item.question.id)
-        )
-        .map(item => (copy item.question.id, item.status)),
-      left_open: @sitting.sheet.items
-        .filter(item => has_rebooted and @can_answer(item))
-        .map(item => copy item.question.id),
+      uncharged,
+      choice: if has_choice { :open } else { :not_offered },
+      taken_away: @taken_away(in_play),
+      left_open: if has_rebooted and not has_choice { @answerable() } else { [] },
     })
   }
 
