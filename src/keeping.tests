@@ -3,6 +3,7 @@ import clock { FakeClock }
 import tasks
 import unix { FakeProcess, Process }
 import ./machine
+import ./millis { clock_text }
 import ./paper { Keep, Paper }
 import ./samples { paper_with }
 import ./sitting { Sitting }
@@ -173,6 +174,19 @@ test "no question is shown until the choice has been saved" {
   expect student.answer() == "Thecacheagain"
 }
 
+test "a choice whose save failed takes effect when the disk works again" {
+  var student = cut_off_essay()
+  student.press(keep)
+  Fs.free_bytes = 0
+  student.press(confirm)
+  student.wait(10s)
+  Fs.free_bytes = 1_000_000
+  student.wait(1s)
+  expect student.sees("couldn't save") and report_text().contains("turned down 0:55")
+  student.press(go_on + "s")
+  expect student.sees("0:49 left") and student.answer() == "Thecaches"
+}
+
 test "an interruption that takes no question away has no choice" {
   var resting = a_minute_in(close_section)
   resting.close_lid(20s)
@@ -231,4 +245,88 @@ test "the instructions explain the choice where there is one, and fit the screen
   student = sit()
   expect student.sees("Ctrl-K keeps your questions") == (setting is not :not_allowed)
   expect student.sees("1. Numbers") and student.sees("Press Ctrl-G to begin")
+}
+
+test "a long notice scrolls, and both choices stay in sight" {
+  var student = a_minute_in("11")
+  for _ in 0..8 { student.close_lid(20s) }
+  student.close_lid(17s)
+  expect not student.sees("would be 0:17")
+  student.press("\x1b[6~".repeat(4))
+  expect student.sees("would be 0:17") and student.is_offered("2:57", "9:00", "6:03")
+}
+
+type Move =
+  | type_more
+  | next
+  | go_on
+  | ask_to_keep
+  | confirm
+  | keep
+  | take_refund
+  | sleep
+  | kill
+  | quit
+  | reboot
+
+type Moves = List<Move> where it.size <= 20
+
+// The student goes by the screen, their own keys and the report. Their moves take 400 s at most, so
+// the section stays open, and so does a choice until they make it.
+test "a student gets the refund or the questions, and sees none until then" (moves: Moves) {
+  paper = paper_with(:any_boot)
+  questions = paper.sections[0].questions + paper.spares
+  var student = a_minute_in("11")
+  student.close_lid(20s)
+  var passed = 80s, refunded = 0s, fixed = Set<Text>(), seen = Set.of([Text("Write 13 in binary.")])
+  var as_left = answers()
+  for turn, move in moves {
+    was_open = report_text().contains("A CHOICE IS OPEN")
+    if move is :keep | :ask_to_keep and was_open { student.press(keep) }
+    if move is :take_refund and was_open { student.press(take_refund) }
+    is_confirming = move is :confirm | :keep | :take_refund and student.sees("can't be undone")
+    is_keeping = student.sees("If you keep") and not student.sees("If you take")
+    match move {
+      :type_more => student.press("w{turn}.")
+      :next => student.press("\t")
+      :go_on => student.press(go_on)
+      :ask_to_keep => {}
+      :confirm | :keep | :take_refund => student.press(confirm)
+      :sleep => student.close_lid(19s)
+      :kill => student = sit()
+      :quit => {
+        student.screen.runner.act(:quit)
+        student = sit()
+      }
+      :reboot => student = reboot(19s, 5s)
+    }
+
+    student.wait(1s)
+    passed += if move is :sleep | :reboot { 20s } else { 1s }
+    is_open = report_text().contains("A CHOICE IS OPEN")
+    if was_open {
+      expect is_open == not is_confirming
+      if is_open or is_keeping { expect answers() == as_left }
+      if is_confirming and not is_keeping { fixed.add_all(seen) }
+    }
+
+    // The time left is short of the section's by all that has passed and wasn't refunded.
+    if is_confirming and not is_keeping { refunded = 1ms * storage.load("desk").refunded() }
+    expect report_text().contains("Refunded: {clock_text(refunded.ms())} of")
+    left = clock_text((10m - passed + refunded).ms())
+    expect student.sees(if is_open { "questions, which leaves {left}." } else { "{left} left" })
+
+    as_left = answers()
+    shown = questions.first_where(question => student.sees(question.text))
+    if is_confirming { expect shown is not none }
+    if shown is some(question) {
+      expect not is_open and student.sees("locked") == fixed.has(question.text)
+      seen.add(question.text)
+    }
+  }
+}
+
+// Returns the report's questions and answers.
+fn answers() -> Text {
+  (report_text().cut_text("used)").1 else panic("it has begun")).cut_text("Interruptions").0
 }

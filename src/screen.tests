@@ -15,8 +15,8 @@ const go_on = "\x07"
 const close_section = "\x18\x19"
 const quit = "\x11"
 
-fn with_sitting(scene: fn()) {
-  exam = samples.exam_json().replace(`"breaks": "5m"`, `"breaks": "20s"`)
+fn with_sitting(keep: Str = "never", scene: fn()) {
+  exam = samples.exam_json_with(keep).replace(`"breaks": "5m"`, `"breaks": "20s"`)
   scenarios.run(
     main.main,
     autostart: false,
@@ -242,6 +242,29 @@ test "whatever fails, a spare that was shown has replaced its draft for good" wi
     expect (replaced else counted).contains("> 1101\n")
     expect counted.contains("Write 22") == (replaced is not none)
     if was_shown { expect replaced is not none }
+  })
+}
+
+test "whatever fails, a choice that led to a question is settled for good" with scenarios {
+  set_time_limit(120s)
+  is_keeping = each(true, false)
+  with_sitting("any_boot", () => {
+    press(begin(), "1101", "Saved as a draft")
+    power_loss()
+    move_clock(1m)
+    write_file(boot_id, "second")
+    student = sit("Choose how to go on")
+    press(student, if is_keeping { "\x0b" } else { "\x12" }, "This can't be undone")
+    was_shown = simulate(() => appears(student, "\x19", "Write 13"))
+
+    power_loss()
+    text = report_text()
+    is_settled =
+      text.contains(if is_keeping { "turned down 0:55" } else { "took the refund of 0:55" })
+    expect text.contains("> 1101\n") and (is_settled or not was_shown)
+    expect text.contains("Its refund would be 0:55") == not is_settled
+    expect text.contains("Refunded: 0:55") == (is_settled and not is_keeping)
+    expect text.contains("locked") == (is_settled and not is_keeping)
   })
 }
 

@@ -28,7 +28,7 @@ pub fn disk_with_boot_id() -> FakeDisk {
 
 with Process = FakeProcess.new()
 
-pub type Student { screen: Screen, session: ui.Session, pub shown: Text = "" }
+pub type Student { pub screen: Screen, session: ui.Session, pub shown: Text = "" }
 
 // Starts a runner on what the disk has. Any earlier one has been killed.
 pub fn sit() -> Student {

@@ -4,6 +4,7 @@ import fcntl, json, os, pty, random, re, select, signal, struct, subprocess, ter
 
 PROGRAM = os.environ["PROGRAM"]
 GO_ON, CLOSE_SECTION, TAKE_SPARE, QUIT, REDRAW = "\x07", "\x18\x19", "\x0e\x19", "\x11", "\x0c"
+KEEP, TAKE_REFUND = "\x0b\x19", "\x12\x19"
 
 
 class Student:
@@ -134,8 +135,36 @@ def a_very_large_exam_works():
     assert essay in counted and "> a draft\n" in replaced
 
 
+def a_choice_stands_through_kills_in_a_very_large_exam():
+    outages = {"allowance": "10m", "min_length": "1s", "causes": ["kill"], "keep": "same_boot"}
+    issue("chosen", 2000, outages, padding="word " * 200)
+    with Student("chosen") as student:
+        student.go_on()
+        student.press("an answer\ta draft", "Saved as a draft")
+
+    time.sleep(7)
+    for _ in range(2):
+        with Student("chosen") as student:
+            student.exchange("", "Ctrl-K")
+            student.press(GO_ON, "Question 1.2 is locked as a draft")
+        assert "A CHOICE IS OPEN" in report("chosen")
+
+    with Student("chosen") as student:
+        student.exchange("", "Ctrl-K")
+        student.press(KEEP + " that goes on", "a draft that goes on.*Saved as a draft")
+    text = report("chosen")
+    assert text.count("turned down") == 3 and "Refunded: 0:00" in text and "locked" not in text
+
+    time.sleep(7)
+    with Student("chosen") as student:
+        student.exchange("", "Ctrl-K")
+        student.press(TAKE_REFUND, "Press Ctrl-N")
+    text = report("chosen")
+    assert "took the refund" in text and "> an answer\n" in text and "> a draft that goes on\n" in text
+
+
 for check in [kills_lose_no_answer_and_gain_no_time, a_frozen_runner_takes_no_late_answer,
-              a_very_large_exam_works]:
+              a_very_large_exam_works, a_choice_stands_through_kills_in_a_very_large_exam]:
     started = time.monotonic()
     check()
     print(f"{check.__name__}: {time.monotonic() - started:.1f} s")
