@@ -45,6 +45,7 @@ pub type Runner {
       and @sitting.timer.closed.size >= old @sitting.timer.closed.size
       and @sitting.timer.charged() >= (old @sitting.timer).charged()
       and @sitting.interruptions.size >= old @sitting.interruptions.size
+      and @sitting.account().size >= (old @sitting).account().size
   }
 
 // Accounts for the time since the last run. The caller has to hold the folder's lock.
@@ -59,7 +60,7 @@ pub fn Runner.resume(folder: Path, machine: Machine, take sitting: Sitting) -> R
   }
 
   claim if (old sitting).timer.is_running() {
-    result.sitting.interruptions.size == (old sitting).interruptions.size + 1
+    result.sitting.account().size == (old sitting).account().size + 1
   }
 
   sitting.catch_up(machine.read_clocks(), true)

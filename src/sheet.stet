@@ -168,6 +168,15 @@ pub spec fn has_enough_spares(items: [Item], first_section: Size) -> Bool {
   every item in items { spares_over(items, item.question, first_section) >= 0 }
 }
 
+// The same, but quick enough to test whenever a sitting is read.
+pub spec fn has_spares_for_open(items: [Item], first_section: Size) -> Bool {
+  claim result == has_enough_spares(items, first_section)
+
+  every item in items {
+    if item.status is :open { spares_over(items, item.question, first_section) >= 0 }
+  }
+}
+
 // When the exposed questions are taken away, a finished answer is locked. A blank question is
 // replaced and a draft is offered a spare, unless none that fits is left in `items`. The rest are
 // left alone.

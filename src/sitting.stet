@@ -8,8 +8,8 @@ import ./millis { Millis }
 import ./paper { Keep, Paper, Policy, all_differ }
 import ./refund { Refund }
 import ./sheet {
-  Item, Sheet, answers_still_count, follows, has_enough_spares, is_new_to, is_retired_fairly,
-  same_answers,
+  Item, Sheet, answers_still_count, follows, has_enough_spares, has_spares_for_open, is_new_to,
+  is_retired_fairly, same_answers,
 }
 import ./timer { Timer }
 
@@ -41,6 +41,25 @@ pub type Sitting {
 }
   // The refunds never add up to more than the allowance.
   claim @interruptions.sum(each => each.refund.time) <= @policy.allowance
+
+  // Nor would they if an open choice's were taken.
+  claim @interruptions.sum(each => each.refund.time) + @unsettled.sum(each => each.refund.time)
+    <= @policy.allowance
+
+  // While a choice is open, either way can be taken: keeping leaves time, and the spares are
+  // enough.
+  // allow(slow-guard): it counts only for unfinished questions, as taking them away does.
+  claim if not @unsettled.is_empty() {
+    @timer.phase is :in_section
+      and @timer.used + @unsettled.sum(each => each.refund.time) < @timer.limits[@timer.closed.size]
+      and has_spares_for_open(@sheet.items, @timer.closed.size)
+  }
+
+  claim every each in @unsettled {
+    allows_keeping(@policy.keep, each.gap.evidence)
+      and each.retired.is_empty()
+      and each.left_open.is_empty()
+  }
 
   claim @section_titles.size == @timer.limits.size
   claim if @cursor is some(index) {
@@ -86,21 +105,45 @@ pub type Sitting {
       and every index, earlier in old @interruptions { @interruptions[index] == earlier }
   }
 
-  // Only catching up with the clocks touches the account of time, and it gives none back.
+  // Nor is an unsettled one, which keeps its place in the account.
+  claim every method {
+    @account().size >= (old self).account().size and every index, earlier in old @unsettled {
+      is_same_event(@account()[old @interruptions.size + index], earlier)
+    }
+  }
+
+  // Whoever is given a refund can't go on with any question that they had seen.
+  claim every method {
+    if @refunded() > (old self).refunded() {
+      every index, item in old @sheet.items {
+        not (item.is_seen() and @sheet.items[index].is_exposed(@timer.closed.size))
+      }
+    }
+  }
+
+  // While a choice is open, the questions, the answers and the student's place stay as they were.
+  claim every method {
+    if @has_choice() { @sheet == old @sheet and @cursor == old @cursor }
+  }
+
+  // Only catching up with the clocks or settling a choice touches the account of time, and neither
+  // gives any back.
   claim every method {
     @timer.charged() >= (old @timer).charged()
       and @timer.limits == old @timer.limits
       and @timer.break_limit == old @timer.break_limit
   }
 
-  claim every method except [catch_up, settle] {
+  claim every method except [catch_up, settle, keep_questions, take_refund, grant_refund] {
     @timer.charged() == (old @timer).charged()
       and @mark?.reading == (old @mark)?.reading
       and @interruptions == old @interruptions
+      and @unsettled == old @unsettled
   }
 
-  // Nor does anything else lock or replace a question, unless the student takes a spare.
-  claim every method except [catch_up, settle, take_spare] {
+  // Nor does anything else lock or replace a question, unless the student takes a spare or a
+  // refund.
+  claim every method except [catch_up, settle, take_spare, take_refund, grant_refund] {
     every index, item in @sheet.items {
       if item.status is :locked | :replaced(_) | :offered(_) { item == (old @sheet.items)[index] }
     }
@@ -148,6 +191,7 @@ pub fn Sitting.current(self) -> Size? {
   // A question can't be on the screen without being recorded as seen.
   claim if result is some(shown) {
     @sheet.items[shown].is_seen()
+      and @unsettled.is_empty()
       and @timer.phase is :in_section
       and @sheet.items[shown].place?.section == @timer.closed.size
   }
@@ -173,6 +217,8 @@ pub fn Sitting.move_by(edit self, places: Int) {
 }
 
 fn Sitting.show(edit self, places_on: Int) {
+  require not @has_choice()
+
   section = @timer.open_section() else return
   var position = 0
   if @cursor is some(last)
@@ -240,6 +286,9 @@ spec fn fate_after(last: Mark, is_restart: Bool) -> Fate {
   }
 }
 
+// The time that has been refunded, or will be unless the student turns it down.
+spec fn Sitting.uncharged(self) -> Int { @refunded() + @at_stake() }
+
 // Whether the open section would still be open after this much time, with more unfinished questions
 // seen than there are spares for.
 spec fn Sitting.lacks_spares(self, time: Int) -> Bool {
@@ -251,7 +300,7 @@ spec fn Sitting.lacks_spares(self, time: Int) -> Bool {
 // A gap gets exactly what the policy allows, unless the exam would end anyway or spares are
 // lacking.
 spec fn Sitting.owes(self, missed: Gap, given: Refund) -> Bool {
-  due = refund.allowed(@policy, missed, @policy.allowance - @refunded())
+  due = refund.allowed(@policy, missed, @policy.allowance - @uncharged())
   rest = missed.length - due.time
   if due.time > 0 and rest >= @timer.time_to_end() { return given == Refund { verdict: :too_late } }
   if due.time > 0 and @lacks_spares(rest) { return given == Refund { verdict: :no_spares } }
@@ -270,18 +319,18 @@ spec fn Sitting.has_seen_question_in_play(self) -> Bool {
 // Accounts for all the time since the last mark, and makes a new one. A finished sitting keeps the
 // mark at which it was found to be over.
 pub fn Sitting.catch_up(edit self, now: Reading, is_restart: Bool) {
-  // Within one boot, every millisecond is either charged or refunded.
+  // Within one boot, every millisecond is charged, refunded or at stake in a choice.
   claim if (old @timer).is_running() and @timer.phase is not :finished and old @mark is some(last) {
     if last.reading.boot == now.boot and last.reading.uptime <= now.uptime {
-      @timer.charged() + @refunded()
-        == (old @timer).charged() + (old self).refunded() + now.uptime - last.reading.uptime
+      @timer.charged() + @uncharged()
+        == (old @timer).charged() + (old self).uncharged() + now.uptime - last.reading.uptime
     }
   }
 
   // So is all that the clocks show across a reboot, up to the end of the exam, and nothing more.
   claim if (old @timer).is_running() and old @mark is some(last) {
     @timer.charged() - (old @timer).charged() == min(
-      elapsed(last.reading, now) - (@refunded() - (old self).refunded()),
+      elapsed(last.reading, now) - (@uncharged() - (old self).uncharged()),
       (old @timer).time_to_end(),
     )
   }
@@ -295,20 +344,37 @@ pub fn Sitting.catch_up(edit self, now: Reading, is_restart: Bool) {
   // After a refund, no question that was seen can be answered.
   claim if @refunded() > (old self).refunded() { not @has_seen_question_in_play() }
 
-  // Nor after a reboot with no refund, unless the spares are too few and the date is plausible.
+  // Nor after a reboot with no refund, unless the spares are too few and the date is plausible, or
+  // they wait on a choice that `any_boot` allows.
   claim if old @mark is some(last) and not is_measured(last.reading, now) {
     if is_set_back(last.reading, now)
         or has_enough_spares(old @sheet.items, old @timer.closed.size) {
       not @has_seen_question_in_play()
+        or (@has_choice() and @policy.keep is :any_boot and not is_set_back(last.reading, now))
     }
   }
 
-  // Questions are taken away for no other reason, and not from a section that has run out.
+  // A choice opens when questions would be taken away, and stands just as long as they can be kept.
+  claim if old @mark is some(last) {
+    (old self).leaves_choice(gap.between(last.reading, now, fate_after(last, is_restart)))
+      == @has_choice()
+  }
+
+  // When it ends here, the student gets its refund.
+  claim if @has_choice() {
+    @interruptions == old @interruptions and @unsettled[..old @unsettled.size] == old @unsettled
+  } else {
+    @has_granted(old self, :taken_for_student)
+  }
+
+  // Questions are taken away for no other reason, and not from a section that has run out, unless
+  // a choice had put that off.
   claim if old @mark is some(last) and @sheet != old @sheet {
-    @timer.closed.size == old @timer.closed.size
-      and (@refunded() > (old self).refunded() or not is_measured(last.reading, now))
+    ((old self).has_choice()
+        or (@timer.closed.size == old @timer.closed.size
+          and (@refunded() > (old self).refunded() or not is_measured(last.reading, now))))
       and every index, item in old @sheet.items {
-        is_retired_fairly(item, @sheet.items[index], @sheet.items, @timer.closed.size)
+        is_retired_fairly(item, @sheet.items[index], @sheet.items, old @timer.closed.size)
       }
   }
 
@@ -319,10 +385,12 @@ pub fn Sitting.catch_up(edit self, now: Reading, is_restart: Bool) {
     }
   }
 
-  // The account names exactly the questions that were taken away.
-  claim every added in @interruptions[old @interruptions.size..] {
+  // The account names exactly the questions that were taken away, under the first interruption
+  // that's settled here.
+  claim every position, added in @interruptions[old @interruptions.size..] {
     every index, item in @sheet.items {
-      added.retired.has(index) == (item.status != (old @sheet.items)[index].status)
+      added.retired.has(index)
+        == (position == 0 and item.status != (old @sheet.items)[index].status)
     }
   }
 
@@ -336,33 +404,33 @@ pub fn Sitting.catch_up(edit self, now: Reading, is_restart: Bool) {
 
   // Every restart is in the account.
   claim if is_restart and (old @timer).is_running() {
-    @interruptions.size == old @interruptions.size + 1
+    @account().size == (old self).account().size + 1
   }
 
   // Time that only the date shows may have been spent thinking, so the instructor is told of it.
   claim if (old @timer).is_running() and old @mark is some(last) {
     if (now.date - last.reading.date).ms() > elapsed(last.reading, now) + 5000 {
-      @interruptions.size == old @interruptions.size + 1
+      @account().size == (old self).account().size + 1
     }
   }
 
   // Each of those, and each sleep and freeze, has its own gap and place. Nothing else is added.
   claim if (old @timer).is_running() and old @mark is some(last) {
     if not is_restart and is_steady(last.reading, now) {
-      @interruptions == old @interruptions
+      @account().size == (old self).account().size
     } else {
-      @interruptions.size == old @interruptions.size + 1
-        and @interruptions.last() is some(added)
+      @account().size == (old self).account().size + 1
+        and @account().last() is some(added)
         and added.gap == gap.between(last.reading, now, fate_after(last, is_restart))
         and added.section == old @timer.closed.size
         and added.was_on_break == (old @timer.phase is :on_break)
     }
   }
 
-  // The refund that's due is given, and is recorded with its reason.
-  claim every added in @interruptions[old @interruptions.size..] {
+  // The refund that's due is given or put to the student, and is recorded with its reason.
+  claim every added in @account()[(old self).account().size..] {
     (old self).owes(added.gap, added.refund)
-      and @refunded() == (old self).refunded() + added.refund.time
+      and @uncharged() == (old self).uncharged() + added.refund.time
   }
 
   if @timer.phase is :finished { return }
@@ -381,8 +449,9 @@ pub fn Sitting.catch_up(edit self, now: Reading, is_restart: Bool) {
 // that they had seen stay open only if the whole of it is charged. Where the student may choose
 // that, the gap is left unsettled.
 fn Sitting.settle(edit self, missed: Gap) {
-  require @timer.is_running()
-  claim @interruptions.last() is some(added) and (old self).owes(missed, added.refund)
+  require @timer.is_running(), not @has_choice() or @can_keep(missed)
+  claim @account().last() is some(added) and (old self).owes(missed, added.refund)
+  claim @has_choice() == (old self).leaves_choice(missed)
   claim if @sheet != old @sheet {
     @timer.closed.size == old @timer.closed.size
       and (@refunded() > (old self).refunded() or missed.evidence is not :measured)
@@ -405,6 +474,7 @@ fn Sitting.settle(edit self, missed: Gap) {
 
   is_retiring = must_retire(missed.evidence, granted.time > 0, has_spares)
   retired = if is_retiring { retired_sheet.changed_since(@sheet) } else { List<Size>() }
+  prove if not retired.is_empty() { @sheet.items[retired[0]].is_exposed(@timer.closed.size) }
   is_choice = @can_keep(missed) and (@has_choice() or not retired.is_empty())
   interruption = Interruption {
     gap: missed,

@@ -100,6 +100,10 @@ pub fn Timer.charge(edit self, time: Millis) {
       and (@closed.size > old @closed.size or @phase is :in_section)
   }
 
+  claim if old @phase is :in_section and @closed.size == old @closed.size {
+    @used == old @used + time
+  }
+
   var rest = time
   while @time_left() is some(left) {
     invariant 0 <= rest <= time and @charged() + rest == (old self).charged() + time
