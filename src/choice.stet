@@ -89,6 +89,7 @@ pub fn Sitting.keep_questions(edit self) {
   claim every position, earlier in old @unsettled {
     @interruptions.get(old @interruptions.size + position) is some(settled)
       and settled.decision == :turned_down(earlier.refund.time)
+      and settled.refund == Refund { verdict: :turned_down }
       and settled.retired.is_empty()
       and every index, item in @sheet.items {
         settled.left_open.has(index)
