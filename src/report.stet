@@ -157,10 +157,8 @@ pub fn explain(sitting: Sitting, interruption: Interruption) -> List<Text> {
 
 // The same, for an interruption whose choice is open.
 pub fn explain_unsettled(interruption: Interruption) -> List<Text> {
-  refund = interruption.refund
-  explain_gap(interruption.gap, [
-    "Not settled yet. Its refund would be {clock_text(refund.time)}, since {refund.verdict.reason}.",
-  ])
+  (refund, reason) = (clock_text(interruption.refund.time), interruption.refund.verdict.reason)
+  explain_gap(interruption.gap, ["Not settled yet. Its refund would be {refund}, since {reason}."])
 }
 
 fn decision_text(decision: Decision, refunded: Millis) -> Text {

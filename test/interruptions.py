@@ -160,7 +160,8 @@ def a_choice_stands_through_kills_in_a_very_large_exam():
         student.exchange("", "Ctrl-K")
         student.press(TAKE_REFUND, "Press Ctrl-N")
     text = report("chosen")
-    assert "took the refund" in text and "> an answer\n" in text and "> a draft that goes on\n" in text
+    assert "took the refund" in text, text
+    assert "> an answer\n" in text and "> a draft that goes on\n" in text, text
 
 
 for check in [kills_lose_no_answer_and_gain_no_time, a_frozen_runner_takes_no_late_answer,
