@@ -5,7 +5,7 @@ and doesn't let a student buy thinking time by killing it.
 
 Build it with `stet build -o tmp/examclock`, and then:
 
-    tmp/examclock check sample/exam.json             # each student's times, and any missing spares
+    tmp/examclock check sample/exam.json             # each student's times, and any warnings
     tmp/examclock issue sample/exam.json ann tmp/ann # the instructor makes Ann's folder
     tmp/examclock sit tmp/ann                        # Ann takes the exam, or goes on with it
     tmp/examclock report tmp/ann                     # the answers, and every interruption
@@ -30,6 +30,7 @@ sections and may leave no trace. That would take a server, and there is none.
 | `outages.max_each` | The most for one outage (default: the allowance) |
 | `outages.min_length` | A shorter outage isn't refunded (default: `15s`) |
 | `outages.causes` | Which causes, from the table below, are refunded (default: `reboot` and `sleep`) |
+| `outages.keep` | When a student may [keep their questions](#keeping-the-questions) in place of a refund: `never` (the default), `same_boot` or `any_boot` |
 
 ## Interruptions
 About once a second, the runner saves the answers, the time used, the kernel's boot id and its
@@ -43,8 +44,8 @@ clocks, in one synced file. The next reading is compared with that mark.
 | `freeze` | No mark for over 5 s, as after SIGSTOP or on a full disk | The boot clock |
 | `quit` | The student pressed Ctrl-Q or Ctrl-C | The boot clock, or the date after a reboot |
 
-Only time that was certainly lost is refunded: the time asleep, or else the gap less 5 s. The rest is
-charged, and runs on through breaks and later sections.
+Only time that was certainly lost is refunded: the time asleep, or else the gap less 5 s. The rest
+is charged, and runs on through breaks and later sections.
 
 If the date runs over 5 s ahead of the boot clock, it was set, or the computer was paused as a
 virtual machine can be. That's an interruption too, with the cause `freeze` if it has no other, but
@@ -65,7 +66,28 @@ then takes the question's place for good, and the draft is listed among the repl
 which don't count. The account says whether each offer was taken. A spare that's set aside serves
 no other question, even if it's never taken, and the draft needs no other in a later interruption.
 
+### Keeping the questions
+`outages.keep` can let a student turn the refund down. `same_boot` allows that after an interruption
+that the boot clock measured. `any_boot` also allows it after one that only the date measured,
+unless a clock was caught being set back. There's then a choice whenever a question would be locked
+or replaced, if the section would have time left with the whole interruption charged:
+- **Ctrl-R takes the refund,** even if it's 0:00, and all is as it would be under `never`.
+- **Ctrl-K keeps the questions** as they were left. The whole interruption is charged, and no
+  allowance or spare is used.
+
+Ctrl-Y confirms either for good, while any other key or an interruption cancels. Until then no
+question is shown, and the clock runs. The choice stands through restarts, and later interruptions
+join it. The refund is taken for the student if the time that keeping would leave runs out, or if an
+interruption comes after which keeping isn't allowed.
+
+The account says how each choice was settled, and for how much. It marks a question KEPT OPEN if it
+was kept through an interruption that only the date measured. While a choice is open, the report
+says so, and doesn't count its refund.
+
 ### Limits
+- **Under `any_boot`, a date that's set back can gain a student time.** One who turns the computer
+  off, sets the date back and then keeps their questions is charged only what the date and the new
+  uptime show. `check` warns of this.
 - With too few spares, seen questions stay open over a reboot, so that an honest power cut doesn't
   cost a question for good. One question without a spare keeps all of its section's open, and a
   student can use the spares up on purpose, by closing the lid.
@@ -80,16 +102,18 @@ no other question, even if it's never taken, and the draft needs no other in a l
 
 ## What's proved
 **Refunds**
-- A sitting's refunds never add up to more than its allowance.
-- Each interruption is refunded exactly what the policy allows. That's withheld only if the exam
-  would have ended even so, or if the open section has more seen, unfinished questions of some topic
-  and points than there are spares for. Drafts that already have an offer, and their spares, are
-  left out of that count. The reason that's recorded is true.
+- A sitting's refunds never add up to more than its allowance, even with an open choice's.
+- Each interruption is refunded exactly what the policy allows, at once or when its choice is
+  settled. That's withheld only if the student keeps their questions, if the exam would have ended
+  even so, or if the open section has more seen, unfinished questions of some topic and points than
+  there are spares for. Drafts that already have an offer, and their spares, are left out of that
+  count. The reason that's recorded is true.
 
 **Time**
-- All the time that the clocks show from one mark to the next is charged or refunded until the exam
-  ends, and no more. Within one boot that's the uptime, whatever the date says. Across a reboot it's
-  what the date says, and on the same computer at least the new uptime.
+- All the time that the clocks show from one mark to the next is charged, refunded or at stake in
+  an open choice, until the exam ends, and no more. Within one boot that's the uptime, whatever the
+  date says. Across a reboot it's what the date says, and on the same computer at least the new
+  uptime.
 - A section or the exam runs out exactly when its time is used up. No section or break is charged
   more than its limit, and time that was charged is never given back.
 - A closed section never reopens, and its answers never change or stop counting.
@@ -98,8 +122,8 @@ no other question, even if it's never taken, and the draft needs no other in a l
 - The current question is always recorded as seen, and none is seen before its section opens.
 - After a refund, every question that was seen is locked, replaced or in a closed section, and stays
   so. The same goes for a reboot with no refund, unless the spares are too few and the date wasn't
-  caught being set back. Questions are taken away for no other reason, except an uptime that runs
-  backward, or the student's taking a spare.
+  caught being set back, or `any_boot` gives the student a choice. Questions are taken away for no
+  other reason, except an uptime that runs backward, or the student's taking a spare.
 - A replacement has the same topic and points, and neither the id nor the text of any question that
   was recorded as seen. No sitting is issued in which two questions share an id or a text.
 - An unfinished question is locked with no offer only if a clock was caught being set back, and no
@@ -112,11 +136,23 @@ no other question, even if it's never taken, and the draft needs no other in a l
   it never counts again.
 - A spare isn't seen while the draft that it's offered for counts, and it serves no other question.
 
+**The choice**
+- A choice opens and ends exactly when the section above says. While it's open, there's no current
+  question, and no question or answer changes.
+- A student gets the refund or keeps their questions, never both. Keeping charges all that was at
+  stake, refunds nothing, and leaves the questions, answers, offers and spares as they were, in a
+  section that's still open.
+- Taking the refund, or having it taken, gives each of the choice's interruptions what it was due,
+  and locks or replaces the seen questions by the usual rules.
+- The account records how each choice was settled, what was turned down, and exactly which questions
+  were kept through an interruption that only the date measured.
+
 **Interruptions**
 - Every restart during the exam, every sleep of 1 s or more, every freeze of over 5 s and every such
-  jump of the date adds an interruption to the account, and none is ever changed or removed. It has
-  the cause and the length that the table above gives, both dates, its section, and the questions
-  that it took away. After a reboot, it also names exactly the seen questions that stayed open.
+  jump of the date adds an interruption to the account, and none is ever removed, or changed once
+  it's settled. It has the cause and the length that the table above gives, both dates, its section,
+  and the questions that it took away. After a reboot, it also names exactly the seen questions that
+  stayed open.
 
 **Answers**
 - Only writing to the current question changes an answer. The runner hands out a sitting, or calls
@@ -129,10 +165,11 @@ no other question, even if it's never taken, and the draft needs no other in a l
 ### Where the proofs stop
 - They're about the sitting in memory and the calls that save it. They trust the disk to keep what
   it has synced, and the student not to edit the file.
-- They take the clocks' readings as given. **If the spares are too few, a student who sets the date
-  back while the computer is off can gain any amount of time** with the questions that they've seen.
-  **So can one who stops the boot clock, as by pausing a virtual machine.** The account names the
-  questions in the first case. It shows the second only if the date catches up.
+- They take the clocks' readings as given. **If the spares are too few, or under `any_boot`, a
+  student who sets the date back while the computer is off can gain any amount of time** with the
+  questions that they've seen. **So can one who stops the boot clock, as by pausing a virtual
+  machine.** The account names the questions in the first case. It shows the second only if the date
+  catches up.
 - "Seen" means recorded as seen. Two questions that ask the same thing in other words count as
   different.
 - Nothing is proved about the screen or the report's text.
@@ -142,22 +179,27 @@ no other question, even if it's never taken, and the draft needs no other in a l
   reports of drawn sittings are compared with books that the test keeps. In an answer, a tab becomes
   spaces, and any other control character or direction mark becomes U+FFFD.
 - That all the real time with a question that's still open has been charged, apart from the gains
-  above. The drawn sittings have kills, quits, freezes, sleep, reboots, other computers, moved dates
-  and missing spares.
+  above. The drawn sittings have kills, quits, freezes, sleep, reboots, other computers, moved
+  dates, missing spares and choices.
 - That the screen shows what the runner hands it, and takes no key after a deadline or an outage.
   That no title hides the countdown.
 - That a spare is taken only by Ctrl-N and then Ctrl-Y, and starts blank. That the account says
   truly whether it was taken.
+- That a choice is made only by Ctrl-R or Ctrl-K and then Ctrl-Y, and that its notice gives the
+  right times. That a student who never keeps their questions ends with the very sitting that
+  `never` would give them, apart from the setting and the record of their choices.
 - That the runner reads the right clocks and ids, and marks the time about once a second. That a
   slow save of under 5 s isn't taken for a freeze.
 - That a saved sitting reads back after kills, power cuts and disk faults. Power cuts, reboots and
   sleep are simulated. Kills and freezes are also real, in test/interruptions.py. That a sitting
-  saved before there were offers still opens, and its replaced drafts stay replaced.
+  saved before there were offers still opens, and its replaced drafts stay replaced. That one issued
+  before there was a choice has none.
 - That the times, the extensions and the policy are the exam file's, and refusing two questions
   whose texts differ only in spacing, invisible characters or how an accent was typed.
 - That only one runner at a time gets a sitting.
 
 ## What's checked at run time
 A sitting is refused when it's read if its checksum is wrong, a total is over its limit, a
-replacement or an offer doesn't match, or a question was seen before its section. That its questions
-all differ isn't checked again.
+replacement or an offer doesn't match, a question was seen before its section, or it has an open
+choice that its setting, its time or its spares rule out. That its questions all differ isn't
+checked again.
