@@ -193,6 +193,14 @@ test "an interruption that takes no question away has no choice" {
   expect resting.sees("Refunded 0:20") and not resting.sees("Ctrl-K")
 }
 
+test "nor has one that finds every seen question already locked" {
+  var student = a_minute_in("11")
+  student.close_lid(20s)
+  student.press(take_refund + confirm)
+  student.close_lid(19s)
+  expect student.sees("Refunded 0:19") and not student.sees("Ctrl-K")
+}
+
 test "nor has one for which the spares are too few" {
   var student = begin(Paper { ..paper_with(:any_boot), spares: [] })
   student.press("11")
@@ -278,7 +286,11 @@ test "a student gets the refund or the questions, and sees none until then" (mov
   questions = paper.sections[0].questions + paper.spares
   var student = a_minute_in("11")
   student.close_lid(20s)
-  var passed = 80s, refunded = 0s, fixed = Set<Text>(), seen = Set.of([Text("Write 13 in binary.")])
+  var passed = 80s
+  var at_stake = 20s
+  var refunded = 0s
+  var fixed = Set<Text>()
+  var seen = Set.of([Text("Write 13 in binary.")])
   var as_left = answers()
   for turn, move in moves {
     was_open = report_text().contains("A CHOICE IS OPEN")
@@ -310,8 +322,14 @@ test "a student gets the refund or the questions, and sees none until then" (mov
       if is_confirming and not is_keeping { fixed.add_all(seen) }
     }
 
+    // A reboot is too short for a refund. A sleep with no choice gets one at once, unless that's
+    // because a question in play has no spare.
+    if move is :sleep and is_open { at_stake += 19s }
+    if move is :sleep and not is_open and fixed.has_all(seen) { refunded += 19s }
+    if is_confirming and not is_keeping { refunded += at_stake }
+    if is_confirming { at_stake = 0s }
+
     // The time left is short of the section's by all that has passed and wasn't refunded.
-    if is_confirming and not is_keeping { refunded = 1ms * storage.load("desk").refunded() }
     expect report_text().contains("Refunded: {clock_text(refunded.ms())} of")
     left = clock_text((10m - passed + refunded).ms())
     expect student.sees(if is_open { "questions, which leaves {left}." } else { "{left} left" })
