@@ -1,7 +1,10 @@
 # Notes
 
 ## Open questions
-None.
+- Should the list show the start of a question that the student hasn't visited? The ticket asks for
+  it on every line, and a line can hold a whole question, so rules 4, 5 and 9 need that question to
+  count as seen. It does. But it then needs a spare like any other, so one look at the list can cost
+  a later refund if the spares are few. Leaving those lines' text out would avoid that.
 
 ## Rules that must always hold
 1. An answer that I was shown as saved is never lost. It counts, unless I changed it or chose to
@@ -26,6 +29,8 @@ None.
     settled and saved.
 11. If I keep my questions, they and my answers are as I left them, and all the time that the clocks
     show has been charged.
+12. Using the list of questions never changes or loses anything that I've typed.
+13. What the list says of each answer is true of what's saved.
 
 ## Other rules
 - The exam starts at the student's Ctrl-G. It has no opening or closing date.
@@ -34,6 +39,10 @@ None.
 - A section can be closed early. Its unused time is lost, and its drafts count as answers.
 - Editing a finished answer makes it a draft again, until the student moves on.
 - Spares are used in the file's order. A question that was never shown isn't replaced.
+- A question is seen once its line in the list has been in view. One that the student didn't scroll
+  to isn't.
+- The list says `no answer` of a blank question even if it's locked, so that it agrees with the
+  count that's shown before a section is closed.
 - If the save after Ctrl-Y fails, the draft is given up at the first save that works, even if the
   section has run out by then. If the runner ends before that, the draft and its offer stand.
 - In the same way, a choice between a refund and the questions takes effect at the first save that
