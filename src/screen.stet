@@ -1,6 +1,7 @@
 // The student's screen and its keys. It draws only from the sitting as it was last saved.
 import extra/term_ui as ui
 import extra/tui { Event, Style }
+import ./listing
 import ./millis { Millis, clock_text }
 import ./paper { Keep }
 import ./report
@@ -10,6 +11,7 @@ import ./sitting { Interruption, Sitting }
 
 const tick = 100ms
 const last_minute = 60_000
+const list_name = "questions"
 const bold = Style { bold: true }
 const dim = Style { dim: true }
 const alert = Style { color: :red, bold: true }
@@ -20,6 +22,7 @@ pub data Screen {
   closing: Size? = none,       // the section that they've been asked about closing
   is_giving_up: Bool = false,  // whether their last key asked to give up a draft for its spare
   request: Request? = none,    // what their last key asked for, in an open choice
+  selected: Size? = none,      // a position in the section, while the list is open
 }
 
 // A request lapses when another interruption joins the choice.
@@ -29,6 +32,7 @@ type Page =
   | trouble  // the sitting can't be saved
   | cover    // before a section, or after an interruption
   | question(index: Size)
+  | list(index: Size, selected: Size)  // in place of the question at that index
   | choice
   | confirm_choice(is_keeping: Bool)
   | confirm_close
@@ -47,6 +51,7 @@ fn Screen.page(self) -> Page {
   index = sitting.current() else return :cover
   if not news(sitting, @acknowledged).is_empty() { return :cover }
   if @is_giving_up { return :confirm_spare }
+  if @selected is some(selected) { return :list(index, selected) }
   if @closing == sitting.timer.open_section() { :confirm_close } else { :question(index) }
 }
 
@@ -63,12 +68,14 @@ pub fn Screen.show(edit self) {
   _ = ui.every("tick", tick)
   @runner.keep_time()
   ui.intercept_keys(event => @handle(event))
+  @mark_listed()
 
   page = @page()
   if @runner.saved() is some(sitting) {
     show_header(sitting, @runner.time_left())
     match page {
       :question(index) => show_question(sitting, index)
+      :list(_, selected) => @selected = show_list(sitting, selected)
       :choice => show_choice(sitting, @acknowledged, @time_left_in_choice())
       :confirm_choice(is_keeping) =>
         show_choice_warning(sitting, is_keeping, @time_left_in_choice())
@@ -88,7 +95,8 @@ pub fn Screen.show(edit self) {
 }
 
 table help(page: Page) -> Str {
-  :question(_)          => "Tab next  Shift-Tab back  PgUp/PgDn scroll  Ctrl-X close section  Ctrl-Q quit"
+  :question(_)          => "Tab/Shift-Tab move  PgUp/PgDn scroll  Ctrl-O list  Ctrl-X close  Ctrl-Q quit"
+  :list(_, _)           => "Up/Down select  PgUp/PgDn page  Enter go to it  Esc/Ctrl-O back  Ctrl-Q quit"
   :cover                => "Ctrl-G go on  Ctrl-Q quit"
   :choice               => "Ctrl-R take the refund  Ctrl-K keep the questions  PgUp/PgDn scroll  Ctrl-Q quit"
   :confirm_choice(_)    => "Ctrl-Y confirm  Any other key: go back"
@@ -97,8 +105,9 @@ table help(page: Page) -> Str {
   :finished or :trouble => "Ctrl-Q quit"
 }
 
-// Returns false for a key that's part of an answer. Steps that can't be undone take control keys,
-// so that a student who is still typing when the page changes can't trigger them.
+// Returns false for a key that's part of an answer, or that moves through the list. Steps that
+// can't be undone take control keys, so that a student who is still typing when the page changes
+// can't trigger them.
 fn Screen.handle(edit self, event: Event) -> Bool {
   page = @page()
 
@@ -110,7 +119,7 @@ fn Screen.handle(edit self, event: Event) -> Bool {
     (_, :key(:char('z'), :ctrl)) => {}  // Suspending would only cost the student time.
     (:cover, :key(:char('g'), :ctrl)) => {
       if @runner.saved() is some(sitting) { @acknowledged = sitting.interruptions.size }
-      @closing = none
+      (@closing, @selected) = (none, none)
       @runner.act(:proceed)
     }
     (:question(_), :key(:tab, :plain)) => @runner.act(:move_by(1))
@@ -119,6 +128,18 @@ fn Screen.handle(edit self, event: Event) -> Bool {
       @closing = @runner.saved()?.timer.open_section()
       @runner.act(:mark)
     }
+    (:question(index), :key(:char('o'), :ctrl)) => {
+      @selected = @position(index)
+      @runner.act(:mark)  // The list tells of what's saved, so that has to include the last key.
+    }
+    (:list(index, selected), :key(:enter, :plain)) => {
+      @selected = none
+      places = selected - @position(index)
+      if places != 0 { @runner.act(:move_by(places)) }
+    }
+    (:list(_, _), :key(:escape, :plain) | :key(:char('o'), :ctrl)) => @selected = none
+    (:list(_, _), :key(:up | :down | :page_up | :page_down, :plain)) => return false
+    (:list(_, _), _) => {}
     (:question(index), :key(:char('n'), :ctrl)) if @status(index) is :offered(_) =>
       @is_giving_up = true
     (:confirm_spare, :key(:char('y'), :ctrl)) => @runner.act(:take_spare)
@@ -126,7 +147,7 @@ fn Screen.handle(edit self, event: Event) -> Bool {
     (:choice, :key(:char('r'), :ctrl)) => @ask(is_keeping: false)
     (:choice, :key(:char('k'), :ctrl)) => @ask(is_keeping: true)
     (:confirm_choice(is_keeping), :key(:char('y'), :ctrl)) => {
-      @closing = none
+      (@closing, @selected) = (none, none)
       @runner.act(if is_keeping { :keep_questions } else { :take_refund })
     }
     (:confirm_choice(_), _) => {}
@@ -136,6 +157,21 @@ fn Screen.handle(edit self, event: Event) -> Bool {
   }
 
   true
+}
+
+fn Screen.position(self, index: Size) -> Size {
+  @runner.saved()?.sheet.items[index].place?.position else panic("a question's page is saved")
+}
+
+// Saves the questions that have come into view in the list as seen. Until then they have no text.
+fn Screen.mark_listed(edit self) {
+  if @page() is not :list(_, _) { return }
+  sitting = @runner.saved() else panic("the list's page is saved")
+  (first, end) = ui.visible_items(list_name)
+  in_view = sitting.sheet.section(sitting.timer.closed.size)[first..end]
+  if in_view.any(index => not sitting.sheet.items[index].is_seen()) {
+    @runner.act(:mark_listed(first, end))
+  }
 }
 
 fn Screen.ask(edit self, is_keeping: Bool) {
@@ -272,7 +308,7 @@ fn instructions(sitting: Sitting) -> Text {
     that you've seen and left blank are replaced. For a draft, you're offered a new
     question, unseen, until the section closes. If you take it with Ctrl-N, the
     draft stops counting. If there are too few spare questions for all that,
-    nothing is refunded.
+    nothing is refunded. A question that's shown in Ctrl-O's list counts as seen.
     {choice_instructions(sitting.policy.keep)}
     Press Ctrl-G to begin.
     """
@@ -299,11 +335,33 @@ fn show_question(sitting: Sitting, index: Size) {
   item = sitting.sheet.items[index]
   place = item.place else panic("a question that's shown has a place")
   count = sitting.sheet.section(place.section).size
-  points = Int(item.question.points).with_noun("point", "points")
-  ui.label("Question {place.position + 1} of {count}, {points}", style: bold)
+  ui.label("Question {place.position + 1} of {count}, {points_text(item)}", style: bold)
   ui.scroll("question {index}", takes_focus: false, () => {
     ui.text(item.question.text)
     if not item.is_editable() { ui.panel("Your answer", () => ui.text(item.answer)) }
+  })
+}
+
+fn points_text(item: Item) -> Text { Int(item.question.points).with_noun("point", "points") }
+
+// Returns the position that's selected now.
+fn show_list(sitting: Sitting, selected: Size) -> Size {
+  indexes = sitting.sheet.section(sitting.timer.closed.size)
+  columns = [
+    ui.TableColumn { title: "  No.", width: :fit },
+    ui.TableColumn { title: "Worth", width: :fit },
+    ui.TableColumn { title: "Answer", width: :fit },
+    ui.TableColumn { title: "Question" },
+  ]
+
+  ui.table_list(list_name, columns, indexes.size, selected, (position, column) => {
+    item = sitting.sheet.items[indexes[position]]
+    ui.label(match column {
+      0 => "{if position == selected { ">" } else { " " }} {report.number(item)}"
+      1 => points_text(item)
+      2 => listing.state(item).label
+      else => listing.reminder(item)
+    })
   })
 }
 

@@ -18,6 +18,7 @@ pub const go_on = "\x07"
 pub const close_section = "\x18\x19"
 pub const ask = "\x0e"
 pub const confirm = "\x19"
+pub const list = "\x0f"
 pub const back = "\x1b[Z"
 
 pub fn disk_with_boot_id() -> FakeDisk {

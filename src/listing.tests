@@ -1,0 +1,239 @@
+// The list of a section's questions, from the keys to the report.
+import unix { FakeProcess, Process }
+import ./paper { Keep, Paper, Question, Section }
+import ./samples
+import ./student {
+  Student, ask, back, begin, boot_id, close_section, confirm, counted, disk_with_boot_id, go_on,
+  list, report_text, sit,
+}
+
+const up = "\x1b[A"
+const down = "\x1b[B"
+const page_up = "\x1b[5~"
+const page_down = "\x1b[6~"
+const enter = "\r"
+const escape = "\x1b"
+
+with Fs, Disk, FileInfo, FileControl = disk_with_boot_id(), Process = FakeProcess.new()
+
+// Returns the list's lines that are in view, with single spaces and no scrollbar.
+fn Student.listed(self) -> List<Text> {
+  @shown.lines()
+    .filter(line => line.starts_with("> 1.") or line.starts_with("  1."))
+    .map(line => line.replace("┃", "").words().list().join(" "))
+}
+
+fn Student.selects(self, number: Str) -> Bool {
+  @listed().filter(line => line.starts_with(">")) is [line] and line.starts_with("> {number} ")
+}
+
+fn Student.has_draft(self, answer: Str) -> Bool {
+  @answer() == answer and @sees("Saved as a draft")
+}
+
+fn at_the_list(keep: Keep = :not_allowed) -> Student {
+  var student = begin(samples.paper_with(keep))
+  student.press("1101\t4" + list)
+  student
+}
+
+fn riddle(number: Int) -> Question {
+  Question { id: "q{number}", topic: "riddles", points: 1, text: "Riddle {number}?" }
+}
+
+// The spares are numbered from 101.
+fn riddles(count: Size, spares: Size = 0) -> Paper {
+  questions = List.filled_by(count, position => riddle(position + 1))
+  Paper {
+    ..samples.paper_for("bo"),
+    sections: [Section { title: "One", time: 600_000, questions }],
+    spares: List.filled_by(spares, position => riddle(position + 101)),
+  }
+}
+
+test "the list tells of what was just typed, and going back leaves a draft a draft" {
+  var student = at_the_list()
+  expect student.sees("10:00 left in Numbers")
+  expect student.listed()
+    == ["1.1 2 points finished Write 13 in binary.", "> 1.2 3 points draft Write 0x2F in decimal."]
+
+  student.press(each(escape, list, enter))
+  expect student.has_draft("4")
+  student.press("7")
+  student.wait(1s)
+  expect student.has_draft("47")
+}
+
+test "going to another question finishes a draft" {
+  var student = at_the_list()
+  student.press(up.repeat(3) + enter)
+  expect student.sees("Question 1 of 2") and student.answer() == "1101"
+  student.press(list)
+  expect student.listed() == [
+    "> 1.1 2 points finished Write 13 in binary.",
+    "1.2 3 points finished Write 0x2F in decimal.",
+  ]
+
+  student.press(escape)
+  student.press("0" + list)
+  expect student.listed()[0] == "> 1.1 2 points draft Write 13 in binary."
+}
+
+test "other keys do nothing in the list, and the clock runs" {
+  var student = at_the_list()
+  as_opened = student.shown
+  for keys in [
+    "abc",
+    "\x7f",
+    "\t",
+    "\x18",
+    confirm,
+    back,
+    ask,
+    go_on,
+    "\x1b[H",
+    "\x1b[200~x\x1b[201~",
+  ] {
+    student.press(keys)
+    expect student.shown == as_opened
+  }
+
+  student.wait(30s)
+  expect student.sees("9:30 left") and student.selects("1.2")
+  student.press(escape)
+  expect student.has_draft("4")
+  text = report_text()
+  expect text.contains("Numbers (open") and text.contains("Interruptions: 0")
+  expect text.contains("> 1101\n") and text.contains("> 4\n")
+}
+
+test "a long list shows which questions have no answer, and scrolls to them" {
+  var student = begin(riddles(40))
+  for number in 1..=40 {
+    student.press(match number {
+      7 | 31 => "\t"
+      19 => "  \t"
+      else => "yes\t"
+    })
+  }
+
+  student.press(list)
+  for number in 1..=40 {
+    state = if number is 7 | 19 | 31 { "no answer" } else { "finished" }
+    expect student.listed().has("> 1.{number} 1 point {state} Riddle {number}?")
+    student.press(down)
+  }
+
+  expect student.selects("1.40")
+  student.press(list + list + down.repeat(30))
+  expect student.selects("1.31")
+  student.press(enter)
+  expect student.sees("Question 31 of 40")
+  student.press(list)
+  expect student.selects("1.31")
+  student.press(page_down.repeat(5))
+  expect student.selects("1.40")
+  student.press(page_up.repeat(5))
+  expect student.selects("1.1")
+}
+
+test "the list tells of locks and offers, and shows a spare only once it's taken" {
+  var student = begin()
+  student.press("1101\t4")
+  student.wait(1s)
+  student.close_lid(20s)
+  student.press(go_on + list)
+  expect student.listed() == [
+    "1.1 2 points locked Write 13 in binary.",
+    "> 1.2 3 points locked, spare offered Write 0x2F in decimal.",
+  ]
+
+  student.press(escape)
+  student.press(ask + confirm + list)
+  expect student.listed() == [
+    "1.1 2 points locked Write 13 in binary.",
+    "> 1.2 3 points no answer Write 0x3C in decimal.",
+  ]
+}
+
+test "a long question takes one row" {
+  var paper = riddles(1)
+  paper.sections[0].questions[0].text = "Read this." + each("\n", "\r\n") + "z".repeat(300)
+  var student = begin(paper)
+  student.press(list)
+  expect student.listed() is [line] and line.starts_with("> 1.1 1 point no answer Read this. zzz")
+  expect student.shown.lines().count(line => line.contains("zz")) == 1
+  student.press(enter)
+  expect student.sees("Read this.") and student.shown.count("z") == 300
+}
+
+test "a restart goes back to the question, and not to the list" {
+  var student = at_the_list()
+  student.press(up)
+  student = sit()
+  student.press(go_on)
+  expect student.sees("Question 2 of 2") and student.has_draft("4")
+}
+
+test "so does any other interruption, even one that a key is the first to find" {
+  keep = each(Keep.not_allowed, :same_boot)
+  var student = at_the_list(keep)
+  student.press(up)
+  Process.time_asleep += 20s
+  student.press(each("", enter, list))
+  expect student.sees("Your exam was interrupted") and not student.sees("Write")
+  student.press(if keep is :same_boot { each("\x0b", "\x12") + confirm } else { go_on })
+  expect student.sees("Question 2 of 2") and not student.sees("Write 13")
+}
+
+test "the list ends with its section" {
+  var student = at_the_list()
+  student.wait(10m)
+  expect student.sees("Numbers is closed") and not student.sees("Write")
+  student.press(list + enter + go_on)
+  expect student.sees("Question 1 of 1") and counted().contains("> 4\n")
+}
+
+test "each page names all of its keys in 80 columns" {
+  var student = begin()
+  expect student.shown.lines().last()
+    == "Tab/Shift-Tab move  PgUp/PgDn scroll  Ctrl-O list  Ctrl-X close  Ctrl-Q quit"
+  student.press(list)
+  expect student.shown.lines().last()
+    == "Up/Down select  PgUp/PgDn page  Enter go to it  Esc/Ctrl-O back  Ctrl-Q quit"
+}
+
+test "a question that was only read in the list can't be answered after a refund" {
+  var student = begin()
+  student.press(list)
+  expect student.sees("Write 0x2F")
+  student.close_lid(20s)
+  expect student.sees("Refunded 0:20") and student.sees("Question 1.2 (hex-1) was replaced")
+  student.press(go_on + "\t")
+  expect student.sees("Write 0x3C")
+}
+
+test "only the lines that have been in view count as seen" {
+  var student = begin(riddles(60))
+  var read = Set<Text>()
+  for keys in [list, page_down, down, down, page_down, page_up, list] {
+    student.press(keys)
+    for line in student.listed() { read.add(line.cut_text("no answer ").1 else "") }
+    recorded = report_text().lines().filter(line => line.contains("Riddle"))
+    expect read == Set.of(recorded.map(line => Text(line.trim())))
+  }
+
+  expect read.has("Riddle 40?") and not read.has("Riddle 60?")
+}
+
+test "a line isn't shown until it has been saved as seen" {
+  var student = begin(riddles(40))
+  student.press(list + page_down)
+  Fs.free_bytes = 0
+  student.press(page_down)
+  expect student.sees("NOT SAVED") and not student.sees("Riddle")
+
+  Fs.free_bytes = 1_000_000
+  student.wait(1s)
+  expect student.sees("Riddle 39?") and report_text().contains("Riddle 39?")
+}
