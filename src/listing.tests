@@ -64,6 +64,25 @@ test "the list tells of what was just typed, and going back leaves a draft a dra
   expect student.has_draft("47")
 }
 
+test "going back finds the cursor and a long question where they were left" {
+  var paper = riddles(2)
+  paper.sections[0].questions[0].text = List.filled_by(60, row => "Row {row}").join("\n")
+  var student = begin(paper)
+  student.press(page_down.repeat(each(1, 9)) + "one" + enter + "three" + up)
+  student.wait(1s)
+  as_left = student.shown
+  student.press(list + page_down + page_down + up + up + page_up + each(escape, list, enter))
+  expect student.shown == as_left and not student.sees("Row 0")
+  student.press("two")
+  expect student.answer() == "onetwothree"
+}
+
+test "the keys that go with a jump are typed into the question that it leads to" {
+  var student = at_the_list()
+  student.press(up + enter + "0" + list + down + enter + "7" + list)
+  expect counted().contains("> 11010\n") and counted().contains("> 47\n")
+}
+
 test "going to another question finishes a draft" {
   var student = at_the_list()
   student.press(up.repeat(3) + enter)

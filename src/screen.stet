@@ -91,6 +91,7 @@ pub fn Screen.show(edit self) {
   }
 
   if page is :question(index) { @show_answer(index) }
+  if page is :list(index, _) { @hide_question(index) }
   ui.label(help(page), style: dim)
 }
 
@@ -386,6 +387,17 @@ fn Screen.show_answer(edit self, index: Size) {
   ui.label(
     if status is :answered { "Saved" } else { "Saved as a draft. Press Tab when it's finished." }
   )
+}
+
+// A widget that's left out forgets its cursor and how far it was scrolled, so behind the list the
+// question is still drawn, with no height.
+fn Screen.hide_question(edit self, index: Size) {
+  ui.column(height: :fixed(0), () => {
+    show_question(@runner.saved() else panic("the list's page is saved"), index)
+    @show_answer(index)
+  })
+
+  ui.autofocus(list_name)
 }
 
 fn show_confirmation(sitting: Sitting) {
