@@ -1,7 +1,9 @@
 // The list of a section's questions, from the keys to the report.
+import clock { FakeClock }
 import unix { FakeProcess, Process }
 import ./paper { Keep, Paper, Question, Section }
 import ./samples
+import ./storage
 import ./student {
   Student, ask, back, begin, boot_id, close_section, confirm, counted, disk_with_boot_id, go_on,
   list, report_text, sit,
@@ -14,6 +16,7 @@ const page_down = "\x1b[6~"
 const enter = "\r"
 const escape = "\x1b"
 
+with Clock = FakeClock.new()
 with Fs, Disk, FileInfo, FileControl = disk_with_boot_id(), Process = FakeProcess.new()
 
 // Returns the list's lines that are in view, with single spaces and no scrollbar.
@@ -110,6 +113,7 @@ test "other keys do nothing in the list, and the clock runs" {
     back,
     ask,
     go_on,
+    "\x0c",
     "\x1b[H",
     "\x1b[200~x\x1b[201~",
   ] {
@@ -255,4 +259,127 @@ test "a line isn't shown until it has been saved as seen" {
   Fs.free_bytes = 1_000_000
   student.wait(1s)
   expect student.sees("Riddle 39?") and report_text().contains("Riddle 39?")
+}
+
+test "a line that a larger window brings into view counts as seen" {
+  var student = begin(riddles(60))
+  student.press(list)
+  expect not report_text().contains("Riddle 30?")
+  student.resize(80, 40)
+  expect student.sees("Riddle 30?") and report_text().contains("Riddle 30?")
+}
+
+test "a blank question that's locked has no answer, as the warning about closing says" {
+  var student = begin(riddles(2))
+  student.press("yes\t")
+  Clock.ms -= 3_600_000
+  Fs.files[boot_id].push('+')
+  student = sit()
+  student.press(go_on + list)
+  expect student.listed() == ["1.1 1 point locked Riddle 1?", "> 1.2 1 point no answer Riddle 2?"]
+  student.press(list + "\x18")
+  expect student.sees("no answer: 1 of 2") and report_text().count("locked as it stood") == 2
+}
+
+type Move = word | space | tab | list | up | down | enter | escape | sleep | kill
+type Moves = List<Move> where it.size <= 25
+
+// What the student expects of a question, from their own keys.
+type Expected { answer: Text = "", state: Text = "no answer" }
+
+// The ticket's rules, for a section of three questions whose spares never run out.
+type Model {
+  lines: List<Expected> = List.filled(3, Expected {}),
+  current: Int = 0,
+  selected: Int? = none,
+}
+
+fn Model.type_more(edit self, text: Str) {
+  edit line = @lines[@current]
+  if line.state.starts_with("locked") { return }
+  line.answer += text
+  line.state = if line.answer.is_blank() { "no answer" } else { "draft" }
+}
+
+fn Model.go_to(edit self, position: Int) {
+  if @lines[@current].state == "draft" { @lines[@current].state = "finished" }
+  @current = position
+}
+
+fn Model.refund(edit self) {
+  for edit line in @lines {
+    match line.state {
+      "no answer" => line.answer = ""
+      "draft" => line.state = "locked, spare offered"
+      "finished" => line.state = "locked"
+      else => {}
+    }
+  }
+}
+
+fn Model.perform(edit self, move: Move, word: Str) {
+  if move is :sleep { @refund() }
+  match (@selected, move) {
+    (none, :word) => @type_more(word)
+    (none, :space) => @type_more(" ")
+    (none, :enter) => @type_more("\n")
+    (none, :tab) => @go_to((@current + 1) % 3)
+    (none, :list) => @selected = @current
+    (some(position), :up) => @selected = max(position - 1, 0)
+    (some(position), :down) => @selected = min(position + 1, 2)
+    (some(position), :enter) => {
+      if position != @current { @go_to(position) }
+      @selected = none
+    }
+    (_, :list | :escape | :sleep | :kill) => @selected = none
+    else => {}
+  }
+}
+
+test "the list tells the truth, changes no answer and buys no time" (moves: Moves) {
+  var student = begin(riddles(3, spares: 80)), model = Model {}
+  var read = Set.of([Text("Riddle 1?")]), fixed = Set<Text>()
+  for turn, move in moves + [Move.escape, :list] {
+    // In an answer, these would move the cursor.
+    if move is :up | :down and model.selected is none { continue }
+    match move {
+      :word => student.press("w{turn}.")
+      :space => student.press(" ")
+      :tab => student.press("\t")
+      :list => student.press(list)
+      :up => student.press(up)
+      :down => student.press(down)
+      :enter => student.press(enter)
+      :escape => student.press(escape)
+      :sleep => {
+        student.close_lid(20s)
+        student.press(go_on)
+        fixed.add_all(read)
+      }
+      :kill => {
+        // What was typed on a question's page may take a second to be saved.
+        if model.selected is none { student.wait(1s) }
+        student = sit()
+        student.press(go_on)
+      }
+    }
+
+    model.perform(move, "w{turn}.")
+    saved = storage.load("desk").sheet
+    items = saved.section(0).map(index => copy saved.items[index])
+    for item in items {
+      text = item.question.text
+      if student.sees(text) { read.add(text) }
+      expect item.is_seen() == read.has(text) and not (fixed.has(text) and item.is_editable())
+    }
+
+    if model.selected is none { expect student.sees("Question {model.current + 1} of 3") }
+    selected = model.selected else continue
+    expect student.listed().size == 3 and student.selects("1.{selected + 1}")
+    for position, line in model.lines {
+      expect items[position].answer == line.answer
+      expect student.listed()[position]
+        .ends_with("1.{position + 1} 1 point {line.state} {items[position].question.text}")
+    }
+  }
 }

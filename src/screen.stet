@@ -140,6 +140,7 @@ fn Screen.handle(edit self, event: Event) -> Bool {
     }
     (:list(_, _), :key(:escape, :plain) | :key(:char('o'), :ctrl)) => @selected = none
     (:list(_, _), :key(:up | :down | :page_up | :page_down, :plain)) => return false
+    (:list(_, _), :key(:char('l'), :ctrl)) => return false  // This only redraws the screen.
     (:list(_, _), _) => {}
     (:question(index), :key(:char('n'), :ctrl)) if @status(index) is :offered(_) =>
       @is_giving_up = true

@@ -13,6 +13,7 @@ import ./sitting { Sitting }
 const boot_id = "/proc/sys/kernel/random/boot_id"
 const go_on = "\x07"
 const close_section = "\x18\x19"
+const list = "\x0f"
 const quit = "\x11"
 
 fn with_sitting(keep: Str = "never", scene: fn()) {
@@ -167,6 +168,18 @@ test "quitting or a signal saves what was just typed" with scenarios {
   })
 }
 
+test "Ctrl-Q and Ctrl-C quit from the list" with scenarios {
+  with_sitting(() => {
+    student = begin()
+    press(student, "1101" + list, "Write 0x2F")
+    student.type_text(each(quit, "\x03"))
+    expect student.wait_for_exit(1s) == 0
+    resumed = sit("The student quit")
+    press(resumed, go_on, "Saved as a draft")
+    expect report_text().contains("> 1101\n")
+  })
+}
+
 test "only one of two runners that start together gets the sitting" with scenarios {
   with_sitting(() => {
     runners = simulate(only: [], () => {
@@ -222,6 +235,23 @@ test "whatever fails, nothing that the screen has shown is taken back" with scen
       // It was known to be seen, so it's no longer open to the student.
       expect text.contains("Write 0x2F")
       expect text.contains("Numbers (closed") or text.contains("(hex-1) was replaced")
+    }
+  })
+}
+
+test "whatever fails, what the list has shown was saved" with scenarios {
+  set_time_limit(120s)
+  with_sitting(() => {
+    student = begin()
+    student.type_text("1101")
+    was_listed = simulate(() => appears(student, list, "Write 0x2F"))
+
+    power_loss()
+    write_file(boot_id, "second")
+    _ = sit("Your exam was interrupted")
+    text = report_text()
+    if was_listed {
+      expect text.contains("> 1101\n") and text.contains("(hex-1) was replaced")
     }
   })
 }

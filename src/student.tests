@@ -59,6 +59,11 @@ pub fn Student.press(edit self, keys: Str) {
     @session.render((edit provider) => with ui.View = edit provider { @screen.show() }).text()
 }
 
+pub fn Student.resize(edit self, columns: Int, rows: Int) {
+  @session.resize((columns, rows))
+  @press("")
+}
+
 // A sentence may be wrapped anywhere.
 pub fn Student.sees(self, text: Str) -> Bool { @shown.words().list().join(" ").contains(text) }
 

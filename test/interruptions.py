@@ -5,6 +5,7 @@ import fcntl, json, os, pty, random, re, select, signal, struct, subprocess, ter
 PROGRAM = os.environ["PROGRAM"]
 GO_ON, CLOSE_SECTION, TAKE_SPARE, QUIT, REDRAW = "\x07", "\x18\x19", "\x0e\x19", "\x11", "\x0c"
 KEEP, TAKE_REFUND = "\x0b\x19", "\x12\x19"
+LIST, PAGE_DOWN = "\x0f", "\x1b[6~"
 
 
 class Student:
@@ -164,8 +165,25 @@ def a_choice_stands_through_kills_in_a_very_large_exam():
     assert "> an answer\n" in text and "> a draft that goes on\n" in text, text
 
 
+def the_list_reaches_the_end_of_a_very_large_exam():
+    issue("listed", 2000, {"allowance": "10m"}, padding="word " * 200)
+    with Student("listed") as student:
+        student.go_on()
+        student.press("a draft" + LIST, r"> 1\.1 1 point draft Riddle 0\.")
+        assert report("listed").count("Riddle") == 20
+        student.press(PAGE_DOWN * 110, r"> 1\.2000 1 point no answer Riddle 1999\.")
+        student.press("\rthe last" + LIST, r"> 1\.2000 1 point draft")
+
+    text = report("listed")
+    assert "> a draft\n" in text and "> the last\n" in text and "never shown" not in text
+    with Student("listed") as student:
+        student.exchange("", "Ctrl-G")
+        student.press(GO_ON, "Question 2000 of 2000.*Saved as a draft")
+
+
 for check in [kills_lose_no_answer_and_gain_no_time, a_frozen_runner_takes_no_late_answer,
-              a_very_large_exam_works, a_choice_stands_through_kills_in_a_very_large_exam]:
+              a_very_large_exam_works, a_choice_stands_through_kills_in_a_very_large_exam,
+              the_list_reaches_the_end_of_a_very_large_exam]:
     started = time.monotonic()
     check()
     print(f"{check.__name__}: {time.monotonic() - started:.1f} s")
