@@ -249,6 +249,13 @@ test "only the lines that have been in view count as seen" {
   expect read.has("Riddle 40?") and not read.has("Riddle 60?")
 }
 
+test "a list that opens far down doesn't count the lines above as seen" {
+  var student = begin(riddles(60))
+  student.press(back + list)
+  expect student.selects("1.60") and student.listed().size == 20
+  expect report_text().count("Riddle") == 21 and not report_text().contains("Riddle 2?")
+}
+
 test "a line isn't shown until it has been saved as seen" {
   var student = begin(riddles(40))
   student.press(list + page_down)
