@@ -32,6 +32,17 @@ sections and may leave no trace. That would take a server, and there is none.
 | `outages.causes` | Which causes, from the table below, are refunded (default: `reboot` and `sleep`) |
 | `outages.keep` | When a student may [keep their questions](#keeping-the-questions) in place of a refund: `never` (the default), `same_boot` or `any_boot` |
 
+## The list of questions
+On a question's page, Ctrl-O lists the section's questions, with the clock running. Each line has
+the number, the points, the start of the text, and the state of the saved answer: `no answer`,
+`draft`, `finished`, `locked` or `locked, spare offered`. Up, Down, PgUp and PgDn select a line.
+Enter goes to that question, and finishes a draft as Tab does. Esc, Ctrl-O or Enter on the current
+question goes back to it as it was left. After an interruption the student is back at their
+question.
+
+**A question whose line has been in view counts as seen,** like one that was reached by Tab. So
+after an outage it needs a spare if it's unfinished, and with too few spares nothing is refunded.
+
 ## Interruptions
 About once a second, the runner saves the answers, the time used, the kernel's boot id and its
 clocks, in one synced file. The next reading is compared with that mark.
@@ -136,6 +147,12 @@ says so, and doesn't count its refund.
   it never counts again.
 - A spare isn't seen while the draft that it's offered for counts, and it serves no other question.
 
+**The list**
+- The state that's worked out for an answer is true of it, and is `no answer` exactly when it's
+  blank. The text that's worked out for a line is empty until its question is recorded as seen.
+- Recording lines as seen makes exactly those questions of the open section seen. It changes no
+  answer, finishes no draft and doesn't move the student. Going to a question changes no answer.
+
 **The choice**
 - A choice opens and ends exactly when the section above says. While it's open, there's no current
   question, and no question or answer changes.
@@ -188,6 +205,9 @@ says so, and doesn't count its refund.
 - That a choice is made only by Ctrl-R or Ctrl-K and then Ctrl-Y, and that its notice gives the
   right times. That a student who never keeps their questions ends with the very sitting that
   `never` would give them, apart from the setting and the record of their choices.
+- The list's keys and its drawing: that no key in it is typed into an answer, that each line shows
+  its own question as it's saved, and that just the lines in view are recorded as seen. Drawn keys,
+  with sleep and kills, are compared with a model of the list.
 - That the runner reads the right clocks and ids, and marks the time about once a second. That a
   slow save of under 5 s isn't taken for a freeze.
 - That a saved sitting reads back after kills, power cuts and disk faults. Power cuts, reboots and
