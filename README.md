@@ -114,27 +114,31 @@ says so, and doesn't count its refund.
 ## What's proved
 **Refunds**
 - A sitting's refunds never add up to more than its allowance, even with an open choice's.
-- Each interruption is refunded exactly what the policy allows, at once or when its choice is
-  settled. That's withheld only if the student keeps their questions, if the exam would have ended
-  even so, or if the open section has more seen, unfinished questions of some topic and points than
-  there are spares for. Drafts that already have an offer, and their spares, are left out of that
-  count. The reason that's recorded is true.
+- Each interruption is refunded exactly what the policy allows of the time that was certainly lost,
+  at once or when its choice is settled. The reason that's recorded is true.
+- That refund is withheld only if a clock was caught being set back, the student keeps their
+  questions, the exam would have ended even so, or the spares are too few.
+- The spares are too few when the open section's seen, unfinished questions can't each have one of
+  their own. A draft that already has an offer needs no other.
 
 **Time**
 - All the time that the clocks show from one mark to the next is charged, refunded or at stake in
   an open choice, until the exam ends, and no more. Within one boot that's the uptime, whatever the
   date says. Across a reboot it's what the date says, and on the same computer at least the new
   uptime.
-- A section or the exam runs out exactly when its time is used up. No section or break is charged
-  more than its limit, and time that was charged is never given back.
+- Charging time ends a section or the exam exactly when its time is used up. That nothing but the
+  student's request closes a section sooner is only tested.
+- No section or break is charged more than its limit, and time that was charged is never given back.
 - A closed section never reopens, and its answers never change or stop counting.
 
 **Questions**
 - The current question is always recorded as seen, and none is seen before its section opens.
 - After a refund, every question that was seen is locked, replaced or in a closed section, and stays
-  so. The same goes for a reboot with no refund, unless the spares are too few and the date wasn't
-  caught being set back, or `any_boot` gives the student a choice. Questions are taken away for no
-  other reason, except an uptime that runs backward, or the student's taking a spare.
+  so.
+- The same goes for a reboot with no refund, unless the spares are too few or `any_boot` gives the
+  student a choice. If the date was caught being set back, there's no exception.
+- A question is taken away only after a refund, a reboot or an uptime that runs backward, or when
+  the student takes its spare.
 - A replacement has the same topic and points, and neither the id nor the text of any question that
   was recorded as seen. No sitting is issued in which two questions share an id or a text.
 - An unfinished question is locked with no offer only if a clock was caught being set back, and no
@@ -148,14 +152,15 @@ says so, and doesn't count its refund.
 - A spare isn't seen while the draft that it's offered for counts, and it serves no other question.
 
 **The list**
-- The state that's worked out for an answer is true of it, and is `no answer` exactly when it's
-  blank. The text that's worked out for a line is empty until its question is recorded as seen.
-- Recording lines as seen makes exactly those questions of the open section seen. It changes no
-  answer, finishes no draft and doesn't move the student. Going to a question changes no answer.
+- The list is given each answer's true state, which is `no answer` exactly when it's blank.
+- It's given none of a question's text until that question is recorded as seen.
+- Recording its lines as seen affects no other question, changes no answer, finishes no draft and
+  doesn't move the student.
+- Going to another question changes no answer's text.
 
 **The choice**
-- A choice opens and ends exactly when the section above says. While it's open, there's no current
-  question, and no question or answer changes.
+- A choice opens and ends exactly as [Keeping the questions](#keeping-the-questions) says. While
+  it's open, there's no current question, and no question or answer changes.
 - A student gets the refund or keeps their questions, never both. Keeping charges all that was at
   stake, refunds nothing, and leaves the questions, answers, offers and spares as they were, in a
   section that's still open.
@@ -165,23 +170,31 @@ says so, and doesn't count its refund.
   were kept through an interruption that only the date measured.
 
 **Interruptions**
-- Every restart during the exam, every sleep of 1 s or more, every freeze of over 5 s and every such
-  jump of the date adds an interruption to the account, and none is ever removed, or changed once
-  it's settled. It has the cause and the length that the table above gives, both dates, its section,
-  and the questions that it took away. After a reboot, it also names exactly the seen questions that
-  stayed open.
+- The account has every restart during the exam, every sleep of 1 s or more, every freeze of over
+  5 s and every forward jump of the date by over 5 s. Several between two marks are one
+  interruption.
+- No interruption is ever removed, or changed once it's settled.
+- Each has the cause and the length that [the table](#interruptions) gives. That it's called a
+  `quit` just when the student quit is only tested.
+- Each has both dates, its section, and the questions that it took away. After a reboot, it also
+  names exactly the seen questions that stayed open.
 
 **Answers**
-- Only writing to the current question changes an answer. The runner hands out a sitting, or calls
-  an answer saved, only when exactly that has been through a durable save.
-- After a restart or a move, the runner's draft is the current question's own answer, and isn't
+- Only writing to the current question changes an answer.
+- The screen is given a sitting, or told that an answer is saved, only once exactly that has been
+  synced to the disk.
+- After a restart or a move, the text being edited is the current question's own answer, and isn't
   left over from another.
 - A finished answer stays finished, or is locked, until the student changes its text.
 - The bytes that are saved decode to exactly that sitting.
 
 ### Where the proofs stop
 - They're about the sitting in memory and the calls that save it. They trust the disk to keep what
-  it has synced, and the student not to edit the file.
+  it has synced, and the student not to edit the file. That a save goes to the right file is only
+  tested.
+- They don't cover a folder that's replaced while a runner is open on it. **That runner writes its
+  own sitting over the new one, which loses saved answers and can reopen closed sections.** So quit
+  it before moving or replacing the folder. [REVIEWS.md](REVIEWS.md) has this bug.
 - They take the clocks' readings as given. **If the spares are too few, or under `any_boot`, a
   student who sets the date back while the computer is off can gain any amount of time** with the
   questions that they've seen. **So can one who stops the boot clock, as by pausing a virtual
@@ -189,7 +202,8 @@ says so, and doesn't count its refund.
   catches up.
 - "Seen" means recorded as seen. Two questions that ask the same thing in other words count as
   different.
-- Nothing is proved about the screen or the report's text.
+- Nothing is proved about the screen or the report's text, or that a key does the step that it
+  names, such as keeping the questions.
 
 ## What's only tested
 - That the report holds every answer and every interruption, and no question that wasn't shown. The
@@ -216,7 +230,7 @@ says so, and doesn't count its refund.
   before there was a choice has none.
 - That the times, the extensions and the policy are the exam file's, and refusing two questions
   whose texts differ only in spacing, invisible characters or how an accent was typed.
-- That only one runner at a time gets a sitting.
+- That a second runner is refused while one has the folder open.
 
 ## What's checked at run time
 A sitting is refused when it's read if its checksum is wrong, a total is over its limit, a
