@@ -1,10 +1,11 @@
 // These tests sit the sample exam, by typing into the real main on a simulated machine.
+import io
 import unix
 import extra/term_ui as ui
 import extra/tui
 import server/scenarios {
-  HostProcess, becomes_true, move_clock, power_loss, read_file_bytes, remove_file, run_command,
-  set_disk_fault, start_command, wait, write_file,
+  HostProcess, becomes_true, main_host, move_clock, power_loss, read_file_bytes, remove_file,
+  run_command, set_disk_fault, start_command, wait, write_file,
 }
 import ./main
 import ./samples { first_reading }
@@ -204,6 +205,72 @@ test "sit needs a terminal, and never starts a sitting afresh" with scenarios {
     remove_file("desk/sitting")
     expect run_command("sit desk", has_terminal: true).exit_code == 1
     expect read_file_bytes("desk/sitting") is none
+  })
+}
+
+const different_sitting = "now holds a different sitting"
+
+fn rename_folder(from: Path, to: Path) { io.rename(from, to) }
+
+test "a runner that was left open leaves a later sitting alone" with scenarios {
+  with_sitting(() => {
+    forgotten = sit("Press Ctrl-G to begin")
+    io.remove_tree("desk")
+    expect run_command("issue exam.json bo desk").exit_code == 0
+
+    student = begin()
+    press(student, "1101\t47" + close_section + go_on + "no sync" + close_section, "exam is over")
+    student.type_text(quit)
+    expect student.wait_for_exit(1s) == 0
+    finished = report_text()
+    expect ["Finished", "> 1101\n", "> 47\n", "> no sync\n"].all(text => finished.contains(text))
+
+    if each(false, true) {
+      press(forgotten, go_on, different_sitting)
+      expect not forgotten.terminal_output().contains("Write")
+    }
+
+    if each(true, false) {
+      forgotten.type_text(quit)
+      expect forgotten.wait_for_exit(1s) == 1 and shown(forgotten).contains(different_sitting)
+    } else {
+      forgotten.signal(:hup)
+      expect forgotten.wait_for_exit(1s) is not none
+    }
+
+    expect report_text() == finished
+  })
+}
+
+test "an exam under way is hidden when its folder is issued to another student" with scenarios {
+  with_sitting(() => {
+    student = begin()
+    press(student, "11", "Saved as a draft")
+    rename_folder("desk", "moved")
+    expect run_command("issue exam.json ann desk").exit_code == 0
+    issued = report_text()
+    expect issued.contains("Student: ann\nNOT STARTED")
+
+    wait(3s)
+    expect report_text() == issued
+    expect shown(student).contains(different_sitting) and not shown(student).contains("Write")
+    student.type_text(quit)
+    expect student.wait_for_exit(1s) == 1 and report_text() == issued
+    expect run_command("report moved").stdout.contains("> 11\n")
+  })
+}
+
+test "an exam goes on when its folder is moved away and back" with scenarios {
+  with_sitting(() => {
+    student = begin()
+    press(student, "11", "Saved as a draft")
+    rename_folder("desk", "moved")
+    wait(2s)
+    expect shown(student).contains("NOT SAVED") and not shown(student).contains(different_sitting)
+    rename_folder("moved", "desk")
+    press(student, "", "Saved as a draft")
+    press(student, "01\t", "Write 0x2F")
+    expect report_text().contains("> 1101\n")
   })
 }
 
