@@ -1,5 +1,6 @@
 // These tests sit the sample exam, by typing into the real main on a simulated machine.
 import io
+import sim
 import unix
 import extra/term_ui as ui
 import extra/tui
@@ -210,8 +211,6 @@ test "sit needs a terminal, and never starts a sitting afresh" with scenarios {
 
 const different_sitting = "now holds a different sitting"
 
-fn rename_folder(from: Path, to: Path) { io.rename(from, to) }
-
 test "a runner that was left open leaves a later sitting alone" with scenarios {
   with_sitting(() => {
     forgotten = sit("Press Ctrl-G to begin")
@@ -246,7 +245,7 @@ test "an exam under way is hidden when its folder is issued to another student" 
   with_sitting(() => {
     student = begin()
     press(student, "11", "Saved as a draft")
-    rename_folder("desk", "moved")
+    io.rename("desk", "moved")
     expect run_command("issue exam.json ann desk").exit_code == 0
     issued = report_text()
     expect issued.contains("Student: ann\nNOT STARTED")
@@ -260,14 +259,41 @@ test "an exam under way is hidden when its folder is issued to another student" 
   })
 }
 
+test "a folder that's issued in the middle of a save is left alone" with scenarios {
+  with_sitting(() => {
+    student = begin()
+    operation = each(1..=30)
+    (_, issued) = sim.pause_at_file_operation(
+      operation,
+      1s,
+      () => {
+        student.type_text("11\t")
+        wait(100ms)
+      },
+      _ => {
+        io.rename("desk", "moved")
+        expect run_command("issue exam.json ann desk").exit_code == 0
+        report_text()
+      },
+    )
+
+    wait(3s)
+    if issued is some(text) {
+      expect report_text() == text and text.contains("Student: ann")
+    }
+
+    if operation == 30 { expect issued is none }  // So no operation was left out.
+  })
+}
+
 test "an exam goes on when its folder is moved away and back" with scenarios {
   with_sitting(() => {
     student = begin()
     press(student, "11", "Saved as a draft")
-    rename_folder("desk", "moved")
+    io.rename("desk", "moved")
     wait(2s)
     expect shown(student).contains("NOT SAVED") and not shown(student).contains(different_sitting)
-    rename_folder("moved", "desk")
+    io.rename("moved", "desk")
     press(student, "", "Saved as a draft")
     press(student, "01\t", "Write 0x2F")
     expect report_text().contains("> 1101\n")
