@@ -31,6 +31,8 @@
     show has been charged.
 12. Using the list of questions never changes or loses anything that I've typed.
 13. What the list says of each answer is true of what's saved.
+14. An answer that I was shown as saved is never lost, and a closed section never reopens, whatever
+    other runner was left open.
 
 ## Other rules
 - The exam starts at the student's Ctrl-G. It has no opening or closing date.
@@ -67,6 +69,10 @@
 - While a save is failing, the exam is hidden, the clock runs and the save is tried every second.
 - Ctrl-Z does nothing. SIGTERM or a closed terminal saves what was typed, and counts as a kill, or
   as a reboot if one follows.
+- To an open runner, any file but the one that it last read or saved is a different sitting, even a
+  damaged one or an earlier copy of its own. One that's idle finds that out at its next save.
+- An open runner saves its file again if that's deleted, but only in the folder that it was read
+  from, and not in an empty one that has taken that folder's name.
 - `issue` never overwrites a sitting, and `sit` never creates one. A damaged one is refused.
 - A folder holds nothing about other students. Its report leaves out questions that weren't shown,
   since the student can run it too. The report's dates are in UTC, and stop at the years 0 and 9999.

@@ -13,6 +13,10 @@ Build it with `stet build -o tmp/examclock`, and then:
 Ann takes the folder home and sends it back. The screen lists its keys. The exit code is 1 for a
 failure, and 2 for a wrong command line.
 
+A runner saves only over the sitting that it last read or saved. If it finds another, as when its
+folder has been issued again, it leaves that alone, hides the exam and says so. Quitting then exits
+with 1. It goes on if its own folder is put back unchanged.
+
 **It doesn't protect the folder from its owner.** A student who digs into the file can read the
 questions or change the answers, and one who keeps a copy can put it back, which reopens closed
 sections and may leave no trace. That would take a server, and there is none.
@@ -187,14 +191,14 @@ says so, and doesn't count its refund.
   left over from another.
 - A finished answer stays finished, or is locked, until the student changes its text.
 - The bytes that are saved decode to exactly that sitting.
+- A runner replaces the file only if that holds what it last read or saved, or has since tried to.
 
 ### Where the proofs stop
 - They're about the sitting in memory and the calls that save it. They trust the disk to keep what
   it has synced, and the student not to edit the file. That a save goes to the right file is only
   tested.
-- They don't cover a folder that's replaced while a runner is open on it. **That runner writes its
-  own sitting over the new one, which loses saved answers and can reopen closed sections.** So quit
-  it before moving or replacing the folder. [REVIEWS.md](REVIEWS.md) has this bug.
+- A save looks at the file just before it replaces it. Runners take turns at that, but a file that
+  another program copies in at that very instant can be lost.
 - They take the clocks' readings as given. **If the spares are too few, or under `any_boot`, a
   student who sets the date back while the computer is off can gain any amount of time** with the
   questions that they've seen. **So can one who stops the boot clock, as by pausing a virtual
@@ -230,7 +234,9 @@ says so, and doesn't count its refund.
   before there was a choice has none.
 - That the times, the extensions and the policy are the exam file's, and refusing two questions
   whose texts differ only in spacing, invisible characters or how an accent was typed.
-- That a second runner is refused while one has the folder open.
+- That a second runner is refused while one has the folder open. That one whose folder is replaced
+  says so, and goes on when its own is back. Several runners take drawn keys and disk faults on one
+  folder's name.
 
 ## What's checked at run time
 A sitting is refused when it's read if its checksum is wrong, a total is over its limit, a

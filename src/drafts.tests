@@ -211,7 +211,7 @@ test "what's shown as saved counts until it's given up, and is fixed by a refund
   var seen = Set.of(saved.keys()), fixed = Set.of(saved.keys()), given_up = Set<Text>()
   var on_page = Text("Write 13 in binary.")
   for turn, move in moves {
-    refunded = storage.load("desk").refunded()
+    refunded = storage.load("desk").sitting.refunded()
     if move is :ask_and_confirm { student.press(ask) }
     if move is :confirm | :ask_and_confirm and student.sees(warning) { given_up.add(on_page) }
     match move {
@@ -230,7 +230,7 @@ test "what's shown as saved counts until it's given up, and is fixed by a refund
     }
 
     student.wait(1s)
-    if storage.load("desk").refunded() > refunded { fixed.add_all(seen) }
+    if storage.load("desk").sitting.refunded() > refunded { fixed.add_all(seen) }
     if questions.first_where(question => student.sees(question.text)) is some(question) {
       on_page = question.text
       seen.add(on_page)

@@ -5,9 +5,44 @@ import unix { FakeProcess, Process }
 import ./samples
 import ./sitting { Sitting }
 import ./storage
-import ./student { Student, begin, close_section, disk_with_boot_id, go_on, sit }
+import ./student { Student, begin, close_section, disk_with_boot_id, go_on, report_text, sit }
 
 with Fs, Disk, FileInfo, FileControl = disk_with_boot_id(), Process = FakeProcess.new()
+
+test "a file that's deleted is saved again, but not into a folder that has taken its folder's name" {
+  var student = begin()
+  io.remove("desk/sitting")
+  student.press("11\t")
+  expect report_text().contains("> 11\n")
+
+  io.rename("desk", "moved")
+  io.make_folders("desk")
+  student.wait(1s)
+  expect student.sees("NOT SAVED") and io.list_names("desk").is_empty()
+}
+
+test "a runner knows its own sitting, however far its failed saves got" {
+  var student = begin()
+  student.press("11")
+  for _ in 0..2 {
+    Fs.failing_changes = [each(0..=7)]
+    student.wait(1s)
+  }
+
+  Fs.failing_changes = []
+  student.wait(1s)
+  expect student.sees("Saved as a draft") and report_text().contains("> 11\n")
+}
+
+// This build would write the same sitting with other bytes.
+const before_keeping: [u8] = embed "../test/before-keeping.sitting"
+
+test "so it does if an older build wrote it" {
+  Fs.files["desk/sitting"] = copy before_keeping
+  var student = sit()
+  student.press(go_on)
+  expect student.sees("Write 13 in binary.")
+}
 
 // A runner, and the file as it last read or wrote it.
 type Window { student: Student, own: List<u8> }
@@ -37,7 +72,7 @@ fn Window.press(edit self, keys: Keys, changes_before_fault: Changes?) {
 
   Fs.failing_changes = []
   if before != @own {
-    expect on_disk() == before and not @student.sees("Question")
+    expect on_disk() == before and not @student.sees("Write") and not @student.sees("Why")
     return
   }
 

@@ -37,7 +37,8 @@ fn Student.is_offered(self, refund: Str, with_refund: Str, with_questions: Str) 
 fn cut_off_essay(setting: Keep = :any_boot, outage: Duration = 1m) -> Student {
   var student = begin(paper_with(setting))
   student.press(close_section + go_on + "The cache")
-  student.wait(18m)
+  student.wait(18m - 1s)
+  student.wait(1s)  // This ends with a mark, however long the earlier saves took.
   reboot(outage, 30s)
 }
 

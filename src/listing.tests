@@ -372,7 +372,7 @@ test "the list tells the truth, changes no answer and buys no time" (moves: Move
     }
 
     model.perform(move, "w{turn}.")
-    saved = storage.load("desk").sheet
+    saved = storage.load("desk").sitting.sheet
     items = saved.section(0).map(index => copy saved.items[index])
     for item in items {
       text = item.question.text

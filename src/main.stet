@@ -69,7 +69,7 @@ fn issue(path: Path, student: Str, folder: Path) {
   }
 }
 
-fn load(folder: Path) -> Sitting {
+fn load(folder: Path) -> storage.Loaded {
   storage.load(folder) catch e {
     fail Failure {
       message: match e {
@@ -92,10 +92,10 @@ fn sit(folder: Path) {
   }
 
   machine = Machine.identify() catch e { fail Failure { message: "can't identify this boot: {e}" } }
-  sitting = load(folder)
+  loaded = load(folder)
   var screen = Screen {
-    acknowledged: sitting.interruptions.size,
-    runner: Runner.resume(folder, machine, sitting),
+    acknowledged: loaded.sitting.interruptions.size,
+    runner: Runner.resume(loaded.file, machine, loaded.sitting),
   }
 
   (ending, received) = terminal.full_screen(5s, full => with ScreenIo = full.io() {
@@ -112,8 +112,8 @@ fn sit(folder: Path) {
 
   // Even a shutdown or a closed window leaves time to save what was typed last.
   screen.runner.act(if ending is :quit { :quit } else { :mark })
-  if screen.runner.trouble is some(reason) {
-    fail Failure { message: "the latest changes weren't saved: {reason}" }
+  if screen.runner.trouble is some(trouble) {
+    fail Failure { message: "the latest changes weren't saved: {trouble.reason()}" }
   }
 
   if screen.runner.time_left() is not none {
@@ -122,7 +122,7 @@ fn sit(folder: Path) {
 }
 
 fn print_report(folder: Path) {
-  sitting = load(folder)
+  sitting = load(folder).sitting
   io.write_stdout(report.text(sitting)) catch e {
     fail Failure { message: "the report is incomplete: {e}" }
   }

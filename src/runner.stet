@@ -1,11 +1,12 @@
 // A sitting in progress. Every change is saved before it can be shown, so the student never sees a
 // question, a closed section or the word "saved" that a crash could take back.
+import io
 import ./gap { max_silence }
 import ./machine { Machine }
 import ./millis { Millis }
 import ./sheet { answers_still_count, follows }
 import ./sitting { Sitting }
-import ./storage
+import ./storage { SittingFile }
 
 const mark_interval = 1000
 
@@ -24,13 +25,23 @@ pub type Action =
   | close_section
   | quit
 
+// Why the sitting can't be saved.
+pub type Trouble = different_sitting | disk(reason: Text)
+
+pub fn Trouble.reason(self) -> Text {
+  match self {
+    :different_sitting => "the folder now holds a different sitting"
+    :disk(reason) => reason
+  }
+}
+
 pub type Runner {
-  folder: Path,
+  file: SittingFile,
   machine: Machine,
   sitting: Sitting,
-  next_mark: Millis = 0,               // an uptime
-  pub readonly trouble: Text? = none,  // why the sitting isn't on the disk as it is here
-  pub draft: Text = "",                // the answer to the current question, as typed so far
+  next_mark: Millis = 0,                  // an uptime
+  pub readonly trouble: Trouble? = none,  // why the sitting isn't on the disk as it is here
+  pub draft: Text = "",                   // the answer to the current question, as typed so far
 }
   // A method that changes the sitting either saves it, or leaves it hidden behind `trouble`.
   claim every pub method {
@@ -50,7 +61,7 @@ pub type Runner {
   }
 
 // Accounts for the time since the last run. The caller has to hold the folder's lock.
-pub fn Runner.resume(folder: Path, machine: Machine, take sitting: Sitting) -> Runner {
+pub fn Runner.resume(take file: SittingFile, machine: Machine, take sitting: Sitting) -> Runner {
   claim if result.trouble is none {
     last storage.save(_, saved) returned _ and saved == result.sitting
   }
@@ -65,7 +76,7 @@ pub fn Runner.resume(folder: Path, machine: Machine, take sitting: Sitting) -> R
   }
 
   sitting.catch_up(machine.read_clocks(), true)
-  var runner = Runner { folder, machine, sitting }
+  var runner = Runner { file, machine, sitting }
   runner.draft = runner.current_answer()
   runner.save()
   runner
@@ -171,8 +182,12 @@ fn stage(sitting: Sitting) -> (Size, Size?, Size, Size) {
 }
 
 fn Runner.save(edit self) {
-  storage.save(@folder, @sitting) catch e {
-    @trouble = "{e}"
+  storage.save(edit @file, @sitting) catch e {
+    @trouble = match e {
+      storage.Replaced(_) => :different_sitting
+      io.Error(reason) => :disk("{reason}")
+    }
+
     @next_mark = machine.uptime() + mark_interval
     return
   }

@@ -12,9 +12,14 @@ fn disk_with_boot_id() -> FakeDisk {
 
 with Fs, Disk, FileInfo, FileControl = disk_with_boot_id(), Process = FakeProcess.new()
 
+fn resumed() -> Runner {
+  loaded = storage.load("desk")
+  Runner.resume(loaded.file, Machine.identify(), loaded.sitting)
+}
+
 fn begun() -> Runner {
   storage.create("desk", Sitting.new(samples.paper_for("bo")))
-  var runner = Runner.resume("desk", Machine.identify(), storage.load("desk"))
+  var runner = resumed()
   runner.act(:proceed)
   runner
 }
@@ -31,10 +36,10 @@ test "a draft is saved with the next mark, and isn't called saved until then" {
   var runner = begun()
   runner.draft = "11"
   runner.work(500ms)
-  expect not runner.is_draft_saved() and storage.load("desk").sheet.items[0].answer == ""
+  expect not runner.is_draft_saved() and storage.load("desk").sitting.sheet.items[0].answer == ""
 
   runner.work(1s)
-  on_disk = storage.load("desk")
+  on_disk = storage.load("desk").sitting
   expect runner.is_draft_saved() and on_disk.sheet.items[0].answer == "11"
   expect 1000 <= on_disk.timer.used <= 1500 and on_disk.interruptions.is_empty()
 }
@@ -44,7 +49,7 @@ test "what's typed just before the section runs out is kept" {
   runner.work(599_500ms)
   runner.draft = "1101"
   runner.work(500ms)
-  on_disk = storage.load("desk")
+  on_disk = storage.load("desk").sitting
   expect on_disk.timer.phase is :on_break and on_disk.sheet.items[0].answer == "1101"
 }
 
@@ -54,7 +59,7 @@ test "a closed lid is noticed before the next key, and the draft stays with its 
   Process.time_asleep += 1m
   runner.keep_time()
   runner.act(:proceed)
-  on_disk = storage.load("desk")
+  on_disk = storage.load("desk").sitting
   expect on_disk.interruptions[0].gap.cause is :sleep and on_disk.refunded() == 60_000
   expect on_disk.sheet.items[0].answer == "11" and on_disk.current() == 0 and runner.draft == "11"
 }
@@ -63,7 +68,7 @@ test "a key that closes one section can't close the next" {
   var runner = begun()
   _ = tasks.sleep(16m)
   runner.act(:close_section)
-  expect storage.load("desk").timer.open_section() == 1
+  expect storage.load("desk").sitting.timer.open_section() == 1
 }
 
 test "while the disk is full nothing is shown, and afterward the wait is in the account" {
@@ -75,7 +80,7 @@ test "while the disk is full nothing is shown, and afterward the wait is in the 
 
   Fs.free_bytes = 1_000_000
   runner.work(1s)
-  on_disk = storage.load("desk")
+  on_disk = storage.load("desk").sitting
   expect runner.is_draft_saved() and on_disk.sheet.items[0].answer == "1101"
   expect on_disk.interruptions.map(each => each.gap.cause) == [:freeze]
     and on_disk.timer.used >= 30_000
@@ -123,8 +128,8 @@ test "the report has each answer that was called saved, and each interruption" (
       }
       :kill(seconds) => {
         _ = tasks.sleep(1s * seconds)
-        has_quit = storage.load("desk").mark?.has_quit == true
-        runner = Runner.resume("desk", Machine.identify(), storage.load("desk"))
+        has_quit = storage.load("desk").sitting.mark?.has_quit == true
+        runner = resumed()
         causes.push(if has_quit { "student quit" } else { "was killed" })
       }
     }
@@ -134,7 +139,7 @@ test "the report has each answer that was called saved, and each interruption" (
       called_saved[runner.sitting.sheet.items[index].question.text] = runner.draft
     }
 
-    on_disk = storage.load("desk")
+    on_disk = storage.load("desk").sitting
     text = report.text(on_disk)
     for question, answer in called_saved { expect text.contains("{question}\n    > {answer}") }
 

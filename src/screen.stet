@@ -5,7 +5,7 @@ import ./listing
 import ./millis { Millis, clock_text }
 import ./paper { Keep }
 import ./report
-import ./runner { Runner }
+import ./runner { Runner, Trouble }
 import ./sheet { Item, Status }
 import ./sitting { Interruption, Sitting }
 
@@ -84,12 +84,9 @@ pub fn Screen.show(edit self) {
       :cover | :finished => show_cover(sitting, @acknowledged)
       :trouble => panic("the sitting is saved")
     }
-  } else {
-    ui.text("NOT SAVED: {@runner.trouble else ""}", style: alert)
-    ui.text("The exam comes back as soon as it can be saved. The clock is still running.")
-    ui.spacer()
   }
 
+  if @runner.trouble is some(trouble) { show_trouble(trouble) }
   if page is :question(index) { @show_answer(index) }
   if page is :list(index, _) { @hide_question(index) }
   ui.label(help(page), style: dim)
@@ -207,6 +204,16 @@ fn show_header(sitting: Sitting, time_left: Size?) {
 fn section_name(sitting: Sitting) -> Text {
   section = sitting.timer.closed.size
   "{sitting.section_titles[section]} ({section + 1} of {sitting.section_titles.size})"
+}
+
+fn show_trouble(trouble: Trouble) {
+  ui.text("NOT SAVED: {trouble.reason()}", style: alert)
+  ui.text(match trouble {
+    :different_sitting => "This window leaves it alone. Quit, or put this exam's own folder back."
+    :disk(_) => "The exam comes back as soon as it can be saved. The clock is still running."
+  })
+
+  ui.spacer()
 }
 
 fn show_cover(sitting: Sitting, acknowledged: Size) {

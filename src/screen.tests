@@ -231,7 +231,8 @@ test "a runner that was left open leaves a later sitting alone" with scenarios {
 
     if each(true, false) {
       forgotten.type_text(quit)
-      expect forgotten.wait_for_exit(1s) == 1 and shown(forgotten).contains(different_sitting)
+      expect forgotten.wait_for_exit(1s) == 1
+      expect forgotten.terminal_output().contains("weren't saved: the folder {different_sitting}")
     } else {
       forgotten.signal(:hup)
       expect forgotten.wait_for_exit(1s) is not none

@@ -33,11 +33,11 @@ pub type Student { pub screen: Screen, session: ui.Session, pub shown: Text = ""
 
 // Starts a runner on what the disk has. Any earlier one has been killed.
 pub fn sit() -> Student {
-  sitting = storage.load("desk")
+  loaded = storage.load("desk")
   var student = Student {
     screen: Screen {
-      acknowledged: sitting.interruptions.size,
-      runner: Runner.resume("desk", Machine.identify(), sitting),
+      acknowledged: loaded.sitting.interruptions.size,
+      runner: Runner.resume(loaded.file, Machine.identify(), loaded.sitting),
     },
     session: ui.Session.new((80, 24)),
   }
@@ -88,7 +88,7 @@ pub fn Student.close_lid(edit self, time: Duration) {
   @press("")
 }
 
-pub fn report_text() -> Text { report.text(storage.load("desk")) }
+pub fn report_text() -> Text { report.text(storage.load("desk").sitting) }
 
 // The part of the report that's marked.
 pub fn counted() -> Text { report_text().cut_text("Replaced questions").0 }
