@@ -2,7 +2,6 @@
 import clock { FakeClock }
 import tasks
 import unix { FakeProcess, Process }
-import ./machine
 import ./millis { clock_text }
 import ./paper { Keep, Paper }
 import ./samples { paper_with }
@@ -10,7 +9,7 @@ import ./sitting { Sitting }
 import ./storage
 import ./student {
   Student, ask, back, begin, boot_id, close_section, confirm, counted, disk_with_boot_id, go_on,
-  report_text, sit,
+  reboot, report_text, sit,
 }
 
 const take_refund = "\x12"
@@ -19,14 +18,6 @@ const offer = "Press Ctrl-N"
 
 with Clock = FakeClock.new()
 with Fs, Disk, FileInfo, FileControl = disk_with_boot_id(), Process = FakeProcess.new()
-
-// The power fails, and the runner is started again when the new boot has this uptime.
-fn reboot(time: Duration, uptime: Duration) -> Student {
-  _ = tasks.sleep(time)
-  Fs.files[boot_id].push('+')
-  Process.time_asleep += uptime - 1ms * machine.uptime()
-  sit()
-}
 
 fn Student.is_offered(self, refund: Str, with_refund: Str, with_questions: Str) -> Bool {
   @sees("Ctrl-R: Take the refund of {refund}, which leaves {with_refund}.")

@@ -6,8 +6,9 @@ import ./samples
 import ./storage
 import ./student {
   Student, ask, back, begin, boot_id, close_section, confirm, counted, disk_with_boot_id, go_on,
-  list, report_text, sit,
+  list, reboot, report_text, sit,
 }
+import ./machine
 
 const up = "\x1b[A"
 const down = "\x1b[B"
@@ -224,6 +225,40 @@ test "each page names all of its keys in 80 columns" {
   student.press(list)
   expect student.shown.lines().last()
     == "Up/Down select  PgUp/PgDn page  Enter go to it  Esc/Ctrl-O back  Ctrl-Q quit"
+}
+
+test "a look at the list costs no refund" {
+  var student = begin()
+  for text in ["Write 13 in binary.", "Write 22 in binary."] {
+    student.press(list)
+    expect student.listed()[0] == "> 1.1 2 points no answer {text}"
+    student.press(escape)
+    student = reboot(2m, 30s)
+    expect student.sees("Refunded 1:55")
+    student.press(go_on)
+  }
+
+  expect ["Refunded: 3:50", "1.1 bin-3", "1.2 (never shown)"].all(text => counted().contains(text))
+  student.press(list)
+  expect student.listed()[1] == "1.2 3 points no answer (not opened yet)"
+  student.press(down + enter)
+  expect student.sees("Question 2 of 2") and student.sees("Write 0x2F in decimal.")
+  student.press(back + list)
+  expect student.listed()[1] == "1.2 3 points no answer Write 0x2F in decimal."
+}
+
+// A build whose list made its questions seen saved this, after Bo had pressed Ctrl-O at bin-1.
+const after_listing: [u8] = embed "../test/after-listing.sitting"
+
+test "a question that an older build listed stays seen" {
+  Fs.files["desk/sitting"] = copy after_listing
+
+  // It's still the same boot, so no question is taken away.
+  Fs.files[boot_id] = copy samples.first_reading().boot.bytes
+  Process.time_asleep += 1ms * (samples.first_reading().uptime - machine.uptime())
+  var student = sit()
+  student.press(go_on + list)
+  expect student.listed()[1] == "1.2 3 points no answer Write 0x2F in decimal."
 }
 
 test "a question that was only read in the list can't be answered after a refund" {

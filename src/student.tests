@@ -27,7 +27,7 @@ pub fn disk_with_boot_id() -> FakeDisk {
   disk
 }
 
-with Process = FakeProcess.new()
+with Fs, Disk, FileInfo, FileControl = disk_with_boot_id(), Process = FakeProcess.new()
 
 pub type Student { pub screen: Screen, session: ui.Session, pub shown: Text = "" }
 
@@ -44,6 +44,14 @@ pub fn sit() -> Student {
 
   student.press("")
   student
+}
+
+// The power fails, and the runner is started again when the new boot has this uptime.
+pub fn reboot(time: Duration, uptime: Duration) -> Student {
+  _ = tasks.sleep(time)
+  Fs.files[boot_id].push('+')
+  Process.time_asleep += uptime - 1ms * machine.uptime()
+  sit()
 }
 
 pub fn begin(paper: Paper = samples.paper_for("bo")) -> Student {
