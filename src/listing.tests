@@ -327,11 +327,11 @@ type Move = word | space | tab | list | up | down | enter | escape | sleep | kil
 type Moves = List<Move> where it.size <= 25
 
 // What the student expects of a question, from their own keys.
-type Expected { answer: Text = "", state: Text = "no answer" }
+type Expected { answer: Text = "", state: Text = "no answer", is_opened: Bool = false }
 
 // The ticket's rules, for a section of three questions whose spares never run out.
 type Model {
-  lines: List<Expected> = List.filled(3, Expected {}),
+  lines: List<Expected> = [Expected { is_opened: true }, Expected {}, Expected {}],
   current: Int = 0,
   selected: Int? = none,
 }
@@ -351,7 +351,7 @@ fn Model.go_to(edit self, position: Int) {
 fn Model.refund(edit self) {
   for edit line in @lines {
     match line.state {
-      "no answer" => line.answer = ""
+      "no answer" => line = Expected {}
       "draft" => line.state = "locked, spare offered"
       "finished" => line.state = "locked"
       else => {}
@@ -376,6 +376,8 @@ fn Model.perform(edit self, move: Move, word: Str) {
     (_, :list | :escape | :sleep | :kill) => @selected = none
     else => {}
   }
+
+  @lines[@current].is_opened = true
 }
 
 test "the list tells the truth, changes no answer and buys no time" (moves: Moves) {
@@ -409,7 +411,8 @@ test "the list tells the truth, changes no answer and buys no time" (moves: Move
     model.perform(move, "w{turn}.")
     saved = storage.load("desk").sitting.sheet
     items = saved.section(0).map(index => copy saved.items[index])
-    for item in items {
+    for position, item in items {
+      expect item.is_seen() == model.lines[position].is_opened
       text = item.question.text
       if student.sees(text) { read.add(text) }
       expect item.is_seen() == read.has(text) and not (fixed.has(text) and item.is_editable())
@@ -420,8 +423,8 @@ test "the list tells the truth, changes no answer and buys no time" (moves: Move
     expect student.listed().size == 3 and student.selects("1.{selected + 1}")
     for position, line in model.lines {
       expect items[position].answer == line.answer
-      expect student.listed()[position]
-        .ends_with("1.{position + 1} 1 point {line.state} {items[position].question.text}")
+      text: Str = if line.is_opened { items[position].question.text } else { "(not opened yet)" }
+      expect student.listed()[position].ends_with("1.{position + 1} 1 point {line.state} {text}")
     }
   }
 }

@@ -78,6 +78,13 @@ pub type Sitting {
     follows(old @sheet.items, @sheet.items) and @policy == old @policy
   }
 
+  // A seen question needs a spare, and so can cost a refund. Only going to one makes it seen.
+  claim every method {
+    every index, item in old @sheet.items {
+      if item.status is :unseen and @sheet.items[index].is_seen() { @cursor == index }
+    }
+  }
+
   // A replacement has neither the id nor the text of any question that had been seen. main.stet
   // claims that the questions all differ when they're issued, and they never change.
   claim every method {
