@@ -1,10 +1,7 @@
 # Notes
 
 ## Open questions
-- Should the list show the start of a question that the student hasn't visited? The ticket asks for
-  it on every line, and a line can hold a whole question, so rules 4, 5 and 9 need that question to
-  count as seen. It does. But it then needs a spare like any other, so one look at the list can cost
-  a later refund if the spares are few. Leaving those lines' text out would avoid that.
+None.
 
 ## Rules that must always hold
 1. An answer that I was shown as saved is never lost. It counts, unless I changed it or chose to
@@ -33,6 +30,8 @@
 13. What the list says of each answer is true of what's saved.
 14. An answer that I was shown as saved is never lost, and a closed section never reopens, whatever
     other runner was left open.
+15. Looking at the list never changes what I'm refunded, and never shows me a question that I haven't
+    seen.
 
 ## Other rules
 - The exam starts at the student's Ctrl-G. It has no opening or closing date.
@@ -41,8 +40,6 @@
 - A section can be closed early. Its unused time is lost, and its drafts count as answers.
 - Editing a finished answer makes it a draft again, until the student moves on.
 - Spares are used in the file's order. A question that was never shown isn't replaced.
-- A question is seen once its line in the list has been in view. One that the student didn't scroll
-  to isn't.
 - The list says `no answer` of a blank question even if it's locked, so that it agrees with the
   count that's shown before a section is closed.
 - If the save after Ctrl-Y fails, the draft is given up at the first save that works, even if the

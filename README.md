@@ -44,8 +44,8 @@ Enter goes to that question, and finishes a draft as Tab does. Esc, Ctrl-O or En
 question goes back to it as it was left. After an interruption the student is back at their
 question.
 
-**A question whose line has been in view counts as seen,** like one that was reached by Tab. So
-after an outage it needs a spare if it's unfinished, and with too few spares nothing is refunded.
+The list makes no question seen. One that hasn't been seen, even a replacement, has
+`(not opened yet)` in place of its text.
 
 ## Interruptions
 About once a second, the runner saves the answers, the time used, the kernel's boot id and its
@@ -158,8 +158,7 @@ says so, and doesn't count its refund.
 **The list**
 - The list is given each answer's true state, which is `no answer` exactly when it's blank.
 - It's given none of a question's text until that question is recorded as seen.
-- Recording its lines as seen affects no other question, changes no answer, finishes no draft and
-  doesn't move the student.
+- A question is recorded as seen only when the student is taken to it.
 - Going to another question changes no answer's text.
 
 **The choice**
@@ -224,8 +223,8 @@ says so, and doesn't count its refund.
   right times. That a student who never keeps their questions ends with the very sitting that
   `never` would give them, apart from the setting and the record of their choices.
 - The list's keys and its drawing: that no key in it is typed into an answer, that each line shows
-  its own question as it's saved, and that just the lines in view are recorded as seen. Drawn keys,
-  with sleep and kills, are compared with a model of the list.
+  its own question as it's saved, and that a look at it makes no question seen and finishes no
+  draft. Drawn keys, with sleep and kills, are compared with a model of the list.
 - That the runner reads the right clocks and ids, and marks the time about once a second. That a
   slow save of under 5 s isn't taken for a freeze.
 - That a saved sitting reads back after kills, power cuts and disk faults. Power cuts, reboots and

@@ -29,7 +29,7 @@ pub fn state(item: Item) -> State {
 
 // Returns the question's text as one line, once it's recorded as seen.
 pub fn reminder(item: Item) -> Text {
-  claim if item.status is :unseen { result == "" }
+  claim if item.status is :unseen { result == "(not opened yet)" }
 
-  if item.is_seen() { item.question.text.lines().join(" ") } else { "" }
+  if item.is_seen() { item.question.text.lines().join(" ") } else { "(not opened yet)" }
 }

@@ -3,6 +3,7 @@ import clock { FakeClock }
 import unix { FakeProcess, Process }
 import ./paper { Keep, Paper, Question, Section }
 import ./samples
+import ./sitting { Sitting }
 import ./storage
 import ./student {
   Student, ask, back, begin, boot_id, close_section, confirm, counted, disk_with_boot_id, go_on,
@@ -261,54 +262,39 @@ test "a question that an older build listed stays seen" {
   expect student.listed()[1] == "1.2 3 points no answer Write 0x2F in decimal."
 }
 
-test "a question that was only read in the list can't be answered after a refund" {
+test "a replacement has no text in the list until it's opened" {
   var student = begin()
-  student.press(list)
-  expect student.sees("Write 0x2F")
+  student.press("\t" + back)
   student.close_lid(20s)
-  expect student.sees("Refunded 0:20") and student.sees("Question 1.2 (hex-1) was replaced")
-  student.press(go_on + "\t")
+  student.press(go_on + list)
+  expect student.listed()
+    == ["> 1.1 2 points no answer Write 22 in binary.", "1.2 3 points no answer (not opened yet)"]
+  student.press(down + enter)
   expect student.sees("Write 0x3C")
 }
 
-test "only the lines that have been in view count as seen" {
+test "no line is made seen by scrolling, or by a larger window" {
   var student = begin(riddles(60))
-  var read = Set<Text>()
-  for keys in [list, page_down, down, down, page_down, page_up, list] {
+  for keys in [list, page_down, down, down, page_down, page_up] {
     student.press(keys)
-    for line in student.listed() { read.add(line.cut_text("no answer ").1 else "") }
-    recorded = report_text().lines().filter(line => line.contains("Riddle"))
-    expect read == Set.of(recorded.map(line => Text(line.trim())))
+    expect student.shown.count("Riddle") == student.shown.count("Riddle 1?")
   }
 
-  expect read.has("Riddle 40?") and not read.has("Riddle 60?")
+  student.resize(80, 70)
+  expect student.shown.count("(not opened yet)") == 59 and report_text().count("never shown") == 59
 }
 
-test "a list that opens far down doesn't count the lines above as seen" {
+test "nor by a list that opens far down" {
   var student = begin(riddles(60))
   student.press(back + list)
   expect student.selects("1.60") and student.listed().size == 20
-  expect report_text().count("Riddle") == 21 and not report_text().contains("Riddle 2?")
+  expect student.shown.count("Riddle") == 1 and report_text().count("Riddle") == 2
 }
 
-test "a line isn't shown until it has been saved as seen" {
-  var student = begin(riddles(40))
-  student.press(list + page_down)
-  Fs.free_bytes = 0
-  student.press(page_down)
-  expect student.sees("NOT SAVED") and not student.sees("Riddle")
-
-  Fs.free_bytes = 1_000_000
-  student.wait(1s)
-  expect student.sees("Riddle 39?") and report_text().contains("Riddle 39?")
-}
-
-test "a line that a larger window brings into view counts as seen" {
-  var student = begin(riddles(60))
-  student.press(list)
-  expect not report_text().contains("Riddle 30?")
-  student.resize(80, 40)
-  expect student.sees("Riddle 30?") and report_text().contains("Riddle 30?")
+test "the instructions don't warn about the list" {
+  storage.create("desk", Sitting.new(samples.paper_for("bo")))
+  student = sit()
+  expect student.sees("Press Ctrl-G to begin") and not student.sees("list")
 }
 
 test "a blank question that's locked has no answer, as the warning about closing says" {

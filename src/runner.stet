@@ -18,7 +18,6 @@ pub type Action =
   | mark
   | proceed
   | move_by(Int)
-  | mark_listed(first: Size, end: Size)
   | take_spare
   | take_refund
   | keep_questions
@@ -162,7 +161,6 @@ pub fn Runner.act(edit self, action: Action) {
       :mark => {}
       :proceed => @sitting.proceed()
       :move_by(places) => @sitting.move_by(places)
-      :mark_listed(first, end) => @sitting.mark_listed(first, end)
       :take_spare => @sitting.take_spare()
       :take_refund => @sitting.take_refund()
       :keep_questions => @sitting.keep_questions()

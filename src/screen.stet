@@ -68,7 +68,6 @@ pub fn Screen.show(edit self) {
   _ = ui.every("tick", tick)
   @runner.keep_time()
   ui.intercept_keys(event => @handle(event))
-  @mark_listed()
 
   page = @page()
   if @runner.saved() is some(sitting) {
@@ -160,17 +159,6 @@ fn Screen.handle(edit self, event: Event) -> Bool {
 
 fn Screen.position(self, index: Size) -> Size {
   @runner.saved()?.sheet.items[index].place?.position else panic("a question's page is saved")
-}
-
-// Saves the questions that have come into view in the list as seen. Until then they have no text.
-fn Screen.mark_listed(edit self) {
-  if @page() is not :list(_, _) { return }
-  sitting = @runner.saved() else panic("the list's page is saved")
-  (first, end) = ui.visible_items(list_name)
-  in_view = sitting.sheet.section(sitting.timer.closed.size)[first..end]
-  if in_view.any(index => not sitting.sheet.items[index].is_seen()) {
-    @runner.act(:mark_listed(first, end))
-  }
 }
 
 fn Screen.ask(edit self, is_keeping: Bool) {
@@ -317,7 +305,7 @@ fn instructions(sitting: Sitting) -> Text {
     that you've seen and left blank are replaced. For a draft, you're offered a new
     question, unseen, until the section closes. If you take it with Ctrl-N, the
     draft stops counting. If there are too few spare questions for all that,
-    nothing is refunded. A question that's shown in Ctrl-O's list counts as seen.
+    nothing is refunded.
     {choice_instructions(sitting.policy.keep)}
     Press Ctrl-G to begin.
     """

@@ -173,7 +173,7 @@ test "quitting or a signal saves what was just typed" with scenarios {
 test "Ctrl-Q and Ctrl-C quit from the list" with scenarios {
   with_sitting(() => {
     student = begin()
-    press(student, "1101" + list, "Write 0x2F")
+    press(student, "1101" + list, "(not opened yet)")
     student.type_text(each(quit, "\x03"))
     expect student.wait_for_exit(1s) == 0
     resumed = sit("The student quit")
@@ -338,15 +338,14 @@ test "whatever fails, what the list has shown was saved" with scenarios {
   with_sitting(() => {
     student = begin()
     student.type_text("1101")
-    was_listed = simulate(() => appears(student, list, "Write 0x2F"))
+    was_listed = simulate(() => appears(student, list, "(not opened yet)"))
 
     power_loss()
     write_file(boot_id, "second")
     _ = sit("Your exam was interrupted")
     text = report_text()
-    if was_listed {
-      expect text.contains("> 1101\n") and text.contains("(hex-1) was replaced")
-    }
+    expect text.contains("1.2 (never shown)")
+    if was_listed { expect text.contains("> 1101\n") }
   })
 }
 

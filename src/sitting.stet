@@ -240,32 +240,6 @@ fn Sitting.show(edit self, places_on: Int) {
   @cursor = index
 }
 
-// Records that the list shows the open section's questions from the first position up to the end,
-// which is left out. A line may hold a whole question, so that counts as seeing it.
-pub fn Sitting.mark_listed(edit self, first: Size, end: Size) {
-  // The student stays where they are.
-  claim self == Sitting { ..old self, sheet: @sheet }
-
-  // Exactly those questions become seen. No answer changes, and a draft is still a draft.
-  claim every index, item in old @sheet.items {
-    is_listed = (old self).current() is not none
-      and item.is_in(@timer.closed.size)
-      and item.place is some(place)
-      and first <= place.position < end
-    @sheet.items[index]
-      == if is_listed and item.status is :unseen { Item { ..item, status: :open } } else { item }
-  }
-
-  if @current() is none { return }
-  for index in 0..@sheet.items.size {
-    if @sheet.items[index].place is some(place)
-        and place.section == @timer.closed.size
-        and first <= place.position < end {
-      @sheet.mark_seen(index)
-    }
-  }
-}
-
 // Changes the answer to the current question, unless that's locked.
 pub fn Sitting.write(edit self, answer: Str) {
   claim if (old self).current() is some(index) and (old @sheet.items)[index].is_editable() {

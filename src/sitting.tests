@@ -54,18 +54,6 @@ test "moving wraps around however far it goes" {
   expect sitting.current_id() == "bin-1"
 }
 
-test "a question that was listed is seen, so a refund replaces it" {
-  var sitting = begun()
-  sitting.write("11")
-  (end, id) = each((1, "hex-1"), (2, "hex-2"))
-  sitting.mark_listed(0, end)
-  expect sitting.current_id() == "bin-1" and sitting.sheet.items[0].status is :open
-
-  sitting.close_lid(20s)
-  sitting.move_by(1)
-  expect sitting.refunded() == 20_000 and sitting.current_id() == id
-}
-
 test "an answer can't be changed once its section has run out" {
   var sitting = begun()
   sitting.write("1101")
@@ -386,7 +374,6 @@ fn check_against_twin(setup: Setup, steps: [Step]) {
       :type_more(_)
         | :move_on
         | :move_back
-        | :list
         | :proceed
         | :take_spare
         | :close_section => if not student.is_choosing() { twin.perform(step) }

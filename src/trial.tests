@@ -30,7 +30,6 @@ pub type Step =
   | type_more(Text)
   | move_on
   | move_back
-  | list
   | proceed
   | take_spare
   | take_refund
@@ -48,7 +47,6 @@ pub fn telling_steps() -> List<Step> {
   [
     :type_more("x"),
     :move_on,
-    :list,
     :proceed,
     :take_spare,
     :close_section,
@@ -172,7 +170,6 @@ pub fn Trial.perform(edit self, step: Step) {
     :type_more(text) => @type_more(if text.is_empty() { "x" } else { text })
     :move_on => @move_by(1)
     :move_back => @move_by(-1)
-    :list => @list()
     :proceed => @sitting.proceed()
     :take_spare => @take_spare()
     :take_refund => {
@@ -216,13 +213,6 @@ fn Trial.see(edit self, index: Size) {
   }
 
   _ = @sightings.get_or_insert(question.id, first)
-}
-
-// The list opens only on a question's page, and the sample's sections fit the screen.
-fn Trial.list(edit self) {
-  @sitting.mark_listed(0, 2)
-  if @sitting.current() is none { return }
-  for index in @sitting.sheet.section(@sitting.timer.closed.size) { @see(index) }
 }
 
 fn with_trick(reading: Reading, trick: Trick) -> Reading {

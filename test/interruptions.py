@@ -170,12 +170,12 @@ def the_list_reaches_the_end_of_a_very_large_exam():
     with Student("listed") as student:
         student.go_on()
         student.press("a draft" + LIST, r"> 1\.1 1 point draft Riddle 0\.")
-        assert report("listed").count("Riddle") == 20
-        student.press(PAGE_DOWN * 110, r"> 1\.2000 1 point no answer Riddle 1999\.")
+        student.press(PAGE_DOWN * 110, r"> 1\.2000 1 point no answer \(not opened yet\)")
+        assert report("listed").count("Riddle") == 1
         student.press("\rthe last" + LIST, r"> 1\.2000 1 point draft")
 
     text = report("listed")
-    assert "> a draft\n" in text and "> the last\n" in text and "never shown" not in text
+    assert "> a draft\n" in text and "> the last\n" in text and text.count("never shown") == 1998
     with Student("listed") as student:
         student.exchange("", "Ctrl-G")
         student.press(GO_ON, "Question 2000 of 2000.*Saved as a draft")
