@@ -1,6 +1,7 @@
 // The keys that edit an answer.
 import unix { FakeProcess, Process }
-import ./student { begin, disk_with_boot_id, report_text }
+import ./storage
+import ./student { back, begin, disk_with_boot_id, report_text }
 
 const ctrl_k = "\x0b"
 const ctrl_u = "\x15"
@@ -16,4 +17,29 @@ test "Ctrl-U and Ctrl-K do nothing in an answer" {
     expect student.sees("line one") and student.sees("second paragraph")
     expect report_text().contains("> line one\n    > second paragraph\n")
   }
+}
+
+// What a terminal sends for each ASCII key, alone or with Alt, and for each of its editing and
+// cursor keys with any of Shift, Alt and Ctrl.
+fn every_key() -> List<Text> {
+  var keys = List<Text>()
+  for code in 0..128 { keys += ["{Char(u8(code))}", "\x1b{Char(u8(code))}"] }
+  for modifiers in 1..=8 {
+    for number in 2..=6 { keys.push("\x1b[{number};{modifiers}~") }
+    for letter in "ABCDFH".chars { keys.push("\x1b[1;{modifiers}{letter}") }
+  }
+
+  keys
+}
+
+test "no key takes more than a word from a saved answer" {
+  var student = begin()
+  words = ["one", "two", "three", "four", "five", "six"]
+
+  // Leaving the question saves the answer, and leaves nothing to undo.
+  student.press(words.join(" ") + "\t" + back + each("", home))
+  student.press(each(every_key()))
+  student.wait(1s)
+  saved = storage.load("desk").sitting.sheet.items[0].answer
+  expect words.count(word => not saved.contains(word)) <= 1
 }
