@@ -36,6 +36,22 @@ sections and may leave no trace. That would take a server, and there is none.
 | `outages.causes` | Which causes, from the table below, are refunded (default: `reboot` and `sleep`) |
 | `outages.keep` | When a student may [keep their questions](#keeping-the-questions) in place of a refund: `never` (the default), `same_boot` or `any_boot` |
 
+## Editing an answer
+| Keys | What they do |
+|-|-|
+| Left, Right, or Ctrl-B, Ctrl-F | Move by a character |
+| Ctrl-Left, Ctrl-Right, or Alt-B, Alt-F | Move by a word |
+| Up, Down, or Ctrl-P, Ctrl-N | Move by a line |
+| Home, End, or Ctrl-A, Ctrl-E | Go to the line's start or end |
+| Enter | Starts a new line |
+| Backspace or Ctrl-H, and Delete | Delete the character before the cursor, and the one after it |
+| Ctrl-W or Alt-Backspace, and Alt-D | Delete the word before the cursor, and the one after it |
+| Ctrl-Y | Puts back the words that were deleted last |
+| **Ctrl-_** | **Undoes** an edit, and Ctrl-Alt-_ redoes it |
+
+Undo goes back only to when the question's page was last opened, apart from a look at the list.
+Ctrl-U and Ctrl-K do nothing in an answer.
+
 ## The list of questions
 On a question's page, Ctrl-O lists the section's questions, with the clock running. Each line has
 the number, the points, the start of the text, and the state of the saved answer: `no answer`,
@@ -217,6 +233,7 @@ says so, and doesn't count its refund.
   dates, missing spares and choices.
 - That the screen shows what the runner hands it, and takes no key after a deadline or an outage.
   That no title hides the countdown.
+- The editing keys, and that no key but undo takes more than a word from an answer.
 - That a spare is taken only by Ctrl-N and then Ctrl-Y, and starts blank. That the account says
   truly whether it was taken.
 - That a choice is made only by Ctrl-R or Ctrl-K and then Ctrl-Y, and that its notice gives the

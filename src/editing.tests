@@ -19,6 +19,26 @@ test "Ctrl-U and Ctrl-K do nothing in an answer" {
   }
 }
 
+test "the other editing keys do what README.md says" {
+  (keys, answer) = each(
+    ("\x02\x02\x06|", "one tw|o"),
+    ("\x1bb\x1bb\x1bf|", "one| two"),
+    ("\x01|\x05|", "|one two|"),
+    ("\r\x10|", "|one two\n"),
+    ("\x7f\x08\x01\x1b[3~", "ne t"),
+    ("\x17", "one "),
+    ("\x1b\x7f", "one "),
+    ("\x01\x1bd", " two"),
+    ("\x17\x01\x19", "twoone "),
+    ("\x17\x1f", "one two"),
+    ("\x17\x1f\x1b\x1f", "one "),
+  )
+
+  var student = begin()
+  student.press("one two" + keys + "\t")
+  expect storage.load("desk").sitting.sheet.items[0].answer == answer
+}
+
 // What a terminal sends for each ASCII key, alone or with Alt, and for each of its editing and
 // cursor keys with any of Shift, Alt and Ctrl.
 fn every_key() -> List<Text> {

@@ -121,6 +121,7 @@ fn Screen.handle(edit self, event: Event) -> Bool {
     }
     (:question(_), :key(:tab, :plain)) => @runner.act(:move_by(1))
     (:question(_), :key(:tab, :shift)) => @runner.act(:move_by(-1))
+    (:question(_), :key(:char('u' | 'k'), :ctrl)) => {}  // The field would delete a paragraph.
     (:question(_), :key(:char('x'), :ctrl)) => {
       @closing = @runner.saved()?.timer.open_section()
       @runner.act(:mark)
