@@ -181,11 +181,27 @@ test "a choice whose save failed takes effect when the disk works again" {
   student.press(ask)
   Fs.free_bytes = 0
   student.press(confirm)
-  student.wait(each(10s, 11m))
+  student.wait(10s)
   Fs.free_bytes = 1_000_000
   student.wait(1s)
   expect counted().contains("1.1 bin-2") and not counted().contains("> 11")
   expect report_text().contains("> 11\n")
+}
+
+test "but the offer wasn't taken if the section has run out by then" {
+  var student = offered_a_spare()
+  Fs.free_bytes = 0
+  student.press(ask + confirm)
+  student.wait(10m + 10s)
+  Fs.free_bytes = 1_000_000
+  student.wait(1s)
+  expect student.sees("Numbers is closed") and not student.sees("bin-2")
+
+  text = report_text()
+  expect text.contains("Numbers (closed") and text.contains("wasn't taken")
+  expect counted().contains("1.1 bin-1") and counted().contains("> 11\n")
+  expect not text.contains("bin-2") and not text.contains("Write 22 in binary.")
+  expect text.contains("Interruptions: 2")
 }
 
 type Move =
