@@ -420,6 +420,54 @@ test "a save that takes 4.2 s doesn't interrupt the student" with scenarios {
   })
 }
 
+type FaultSeconds = Int where 0 <= it <= 10
+type SaveSeconds = Int where 0 <= it <= 4
+
+// Bo takes his spare with 0:08 left. Saves fail for a time, and are then slow.
+fn check_late_spare(fault: scenarios.DiskFault, failing: FaultSeconds, save_time: SaveSeconds) {
+  with_sitting(() => {
+    write_file("exam.json", samples.exam_json().replace(`"time": "10m"`, `"time": "20s"`))
+    remove_file("desk/sitting")
+    expect run_command("issue exam.json bo desk").exit_code == 0
+    press(begin(), "11", "Saved as a draft")
+    power_loss()
+    move_clock(1m)
+    write_file(boot_id, "second")
+    student = sit("Your exam was interrupted")
+    press(student, go_on + "\x0e", "The draft will stop counting")
+    while not shown(student).contains("0:08 left") { wait(100ms) }
+
+    if failing > 0 { set_disk_fault(fault) } else { slow_down_saves(1s * save_time) }
+    student.type_text("\x19")
+    if failing > 0 {
+      wait(1s * failing - 500ms)  // This ends between two tries.
+      slow_down_saves(1s * save_time)
+    }
+
+    wait(30s)
+    power_loss()
+    text = report_text()
+    is_in_time = failing + save_time < 8
+    expect text.contains("Numbers (closed") and text.contains("> 11\n")
+    expect text.cut_text("Replaced questions").0.contains("> 11\n") == not is_in_time
+    expect text.contains("bin-2") == is_in_time and text.contains("Write 22") == is_in_time
+    if not is_in_time { expect not student.terminal_output().contains("Write 22") }
+  })
+}
+
+test "a draft stops counting just if its spare is saved while the section is open" (
+  failing: FaultSeconds,
+  save_time: SaveSeconds,
+  is_renamed: Bool,
+) with scenarios {
+  // A save whose second sync fails has already replaced the file.
+  check_late_spare(if is_renamed { :error_after(1) } else { :full }, failing, save_time)
+}
+
+test "so it counts if that save begins in time, and ends too late" with scenarios {
+  check_late_spare(:full, 6, 3)
+}
+
 type SaveMillis = Int where 0 <= it <= 4950
 type SaveTimes = List<SaveMillis> where it.size <= 4
 
