@@ -32,6 +32,7 @@ None.
     other runner was left open.
 15. Looking at the list never changes what I'm refunded, and never shows me a question that I haven't
     seen.
+16. My draft stops counting only if its spare is saved in its place while the section is open.
 
 ## Other rules
 - The exam starts at the student's Ctrl-G. It has no opening or closing date.
@@ -42,8 +43,8 @@ None.
 - Spares are used in the file's order. A question that was never shown isn't replaced.
 - The list says `no answer` of a blank question even if it's locked, so that it agrees with the
   count that's shown before a section is closed.
-- If the save after Ctrl-Y fails, the draft is given up at the first save that works, even if the
-  section has run out by then. If the runner ends before that, the draft and its offer stand.
+- If the save after Ctrl-Y fails, the draft is given up at the first save that works, unless the
+  section has run out when that ends. If the runner ends before that, the draft and its offer stand.
 - In the same way, a choice between a refund and the questions takes effect at the first save that
   works. If the runner ends before that, the choice is still open.
 - A clock that's caught being set back rules out keeping for that interruption and any open choice.

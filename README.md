@@ -234,6 +234,8 @@ says so, and doesn't count its refund.
 - That the screen shows what the runner hands it, and takes no key after a deadline or an outage.
   That no title hides the countdown.
 - The editing keys, and that no key but undo takes more than a word from an answer.
+- That an offer isn't taken if its section runs out before the save works. A save that ends too late
+  is undone by the next, so the spare stands if the runner dies between the two.
 - That a spare is taken only by Ctrl-N and then Ctrl-Y, and starts blank. That the account says
   truly whether it was taken.
 - That a choice is made only by Ctrl-R or Ctrl-K and then Ctrl-Y, and that its notice gives the

@@ -38,6 +38,7 @@ pub type Runner {
   file: SittingFile,
   machine: Machine,
   sitting: Sitting,
+  is_taking_spare: Bool = false,          // it was asked for, and has yet to be saved
   next_mark: Millis = 0,                  // an uptime
   pub readonly trouble: Trouble? = none,  // why the sitting isn't on the disk as it is here
   pub draft: Text = "",                   // the answer to the current question, as typed so far
@@ -137,7 +138,7 @@ pub fn Runner.act(edit self, action: Action) {
     }
   }
 
-  claim if action is not :take_spare {
+  claim if action is not :take_spare and not old @is_taking_spare {
     answers_still_count(old @sitting.sheet.items, @sitting.sheet.items)
   }
 
@@ -161,7 +162,7 @@ pub fn Runner.act(edit self, action: Action) {
       :mark => {}
       :proceed => @sitting.proceed()
       :move_by(places) => @sitting.move_by(places)
-      :take_spare => @sitting.take_spare()
+      :take_spare => @is_taking_spare = true
       :take_refund => @sitting.take_refund()
       :keep_questions => @sitting.keep_questions()
       :close_section => @sitting.close_section()
@@ -179,8 +180,35 @@ fn stage(sitting: Sitting) -> (Size, Size?, Size, Size) {
   (timer.closed.size, timer.open_section(), sitting.interruptions.size, sitting.unsettled.size)
 }
 
+// Whether the sitting's section would still be open if the time were marked now.
+fn is_still_open(sitting: Sitting, computer: Machine) -> Bool {
+  var later = copy sitting
+  later.catch_up(computer.read_clocks(), false)
+  later.timer.closed.size == sitting.timer.closed.size
+}
+
+// A spare is taken only once it has been saved in its draft's place, with the section still open.
+fn Runner.write_file(edit self) {
+  if @is_taking_spare {
+    var taken = copy @sitting
+    taken.take_spare()
+    if taken != @sitting and is_still_open(taken, @machine) {
+      storage.save(edit @file, taken)
+      if is_still_open(taken, @machine) {
+        (@sitting, @is_taking_spare) = (taken, false)
+        @draft = @current_answer()
+        return
+      }
+    }
+
+    @is_taking_spare = false
+  }
+
+  storage.save(edit @file, @sitting)
+}
+
 fn Runner.save(edit self) {
-  storage.save(edit @file, @sitting) catch e {
+  @write_file() catch e {
     @trouble = match e {
       storage.Replaced(_) => :different_sitting
       io.Error(reason) => :disk("{reason}")
