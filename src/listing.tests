@@ -303,7 +303,11 @@ test "a blank question that's locked has no answer, as the warning about closing
   Clock.ms -= 3_600_000
   Fs.files[boot_id].push('+')
   student = sit()
-  student.press(go_on + list)
+  student.press(go_on)
+  expect student.sees("No answer, and locked after an interruption")
+  student.press(back)
+  expect student.sees("Saved, and locked after an interruption")
+  student.press("\t" + list)
   expect student.listed() == ["1.1 1 point locked Riddle 1?", "> 1.2 1 point no answer Riddle 2?"]
   student.press(list + "\x18")
   expect student.sees("no answer: 1 of 2") and report_text().count("locked as it stood") == 2

@@ -369,7 +369,11 @@ fn Screen.status(self, index: Size) -> Status {
 
 fn Screen.show_answer(edit self, index: Size) {
   status = @status(index)
-  if status is :locked { return ui.label("Saved, and locked after an interruption") }
+  if status is :locked {
+    state = if @runner.draft.is_blank() { "No answer" } else { "Saved" }
+    return ui.label("{state}, and locked after an interruption")
+  }
+
   if status is :offered(_) {
     ui.text("This draft was locked after an interruption, and it counts.")
     return ui.text("Press Ctrl-N to give it up for a new question.")
