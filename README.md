@@ -227,7 +227,8 @@ says so, and doesn't count its refund.
 ## What's only tested
 - That the report holds every answer and every interruption, and no question that wasn't shown. The
   reports of drawn sittings are compared with books that the test keeps. In an answer, a tab becomes
-  spaces, and any other control character or direction mark becomes U+FFFD.
+  spaces up to the next multiple of 8 columns,
+  and any other control character or direction mark becomes U+FFFD.
 - That all the real time with a question that's still open has been charged, apart from the gains
   above. The drawn sittings have kills, quits, freezes, sleep, reboots, other computers, moved
   dates, missing spares and choices.

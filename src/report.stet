@@ -1,6 +1,7 @@
 // What the instructor gets: the answers, and an account of every interruption.
 import printf
 import time
+import unicode
 import ./gap { Gap }
 import ./millis { Millis, clock_text }
 import ./paper { Cause }
@@ -104,7 +105,19 @@ fn question_lines(sitting: Sitting, item: Item) -> List<Text> {
 
 // Each line has the prefix, so that an answer can't pass for a part of the report.
 fn quoted(content: Str, prefix: Str) -> List<Text> {
-  content.lines().map(line => prefix + line.replace("\t", "    "))
+  content.lines().map(line => prefix + expand_tabs(line))
+}
+
+// A tab reaches the next multiple of 8 columns, as on the screen.
+fn expand_tabs(line: Str) -> Text {
+  var expanded = "", padding = 0
+  for part in line.split('\t') {
+    shown = printf.replace_control_chars(part)
+    expanded += " ".repeat(padding) + shown
+    padding = 8 - unicode.display_width(shown) % 8
+  }
+
+  expanded
 }
 
 pub fn number(item: Item) -> Text {

@@ -89,6 +89,12 @@ test "an answer can't forge a line of the report, or send escapes to the termina
   expect text(sitting).contains("    > a\n    > Interruptions: 9\u{fffd}[2J\u{fffd}b\n")
 }
 
+test "a tab reaches the next multiple of 8 columns" {
+  var sitting = begun()
+  sitting.write("\ta = 1\nabc\td\n        b = 2")
+  expect text(sitting).contains(">         a = 1\n    > abc     d\n    >         b = 2\n")
+}
+
 test "a date that was set back is pointed out, however far" {
   var sitting = begun()
   date = Moment.from_seconds(each(0, -100_000_000_000))
@@ -188,7 +194,7 @@ fn as_quoted(answer: Str) -> List<Text> {
     var shown = "    > "
     for char in line.chars {
       if char == '\t' {
-        shown.add("    ")
+        shown.add(" ".repeat(8 - unicode.display_width(shown[6..]) % 8))
       } else {
         shown.push_char(if char.is_unsafe_to_print() { '\u{fffd}' } else { char })
       }
