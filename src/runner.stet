@@ -10,10 +10,6 @@ import ./storage { SittingFile }
 
 const mark_interval = 1000
 
-// A mark is made at the first tick after it's due, and that has to come before it counts as a
-// freeze.
-const max_mark_interval = max_silence - 250
-
 pub type Action =
   | mark
   | proceed
@@ -121,8 +117,13 @@ fn Runner.current_answer(self) -> Text {
 // Call this before taking each key. Then whatever is in the draft was typed before the section ran
 // out, and before any interruption.
 pub fn Runner.keep_time(edit self) {
-  is_idle = @trouble is none and not @sitting.timer.is_running()
-  if not is_idle and machine.uptime() >= @next_mark { @act(:mark) }
+  if @time_to_mark() == 0 { @act(:mark) }
+}
+
+// Returns none if the runner is idle.
+pub fn Runner.time_to_mark(self) -> Millis? {
+  if @trouble is none and not @sitting.timer.is_running() { return none }
+  max(@next_mark - machine.uptime(), 0)
 }
 
 // Saves the draft, the time and the action's result together.
@@ -224,6 +225,9 @@ fn Runner.save(edit self) {
   if @sitting.mark is some(mark) and @sitting.timer.time_left() is some(left) {
     // An open choice ends before its section does.
     deadline = left - @sitting.at_stake()
-    @next_mark = min(@next_mark, mark.reading.uptime + min(deadline, max_mark_interval))
+
+    // Half of the time that's left before a freeze is for keys, and the rest is a margin.
+    halfway = (machine.uptime() + mark.reading.uptime + max_silence).ceil_div(2)
+    @next_mark = min(@next_mark, min(mark.reading.uptime + deadline, halfway))
   }
 }

@@ -65,9 +65,9 @@ fn news(sitting: Sitting, acknowledged: Size) -> [Interruption] {
 }
 
 pub fn Screen.show(edit self) {
-  _ = ui.every("tick", tick)
   @runner.keep_time()
   ui.intercept_keys(event => @handle(event))
+  _ = ui.every("tick", @runner.time_to_mark().map(time => min(1ms * time, tick)) else tick)
 
   page = @page()
   if @runner.saved() is some(sitting) {

@@ -420,6 +420,21 @@ test "a save that takes 4.2 s doesn't interrupt the student" with scenarios {
   })
 }
 
+test "on a slow disk, what's typed is saved within three saves" with scenarios {
+  with_sitting(() => {
+    student = sit("Press Ctrl-G to begin")
+    time = each(4800ms, 4900ms)
+    slow_down_saves(time)
+    student.type_text(go_on)
+    wait(time * 3)
+    expect shown(student).contains("Write 13")
+    student.type_text("the quick brown fox")
+    wait(time * 3)
+    text = report_text()
+    expect text.contains("> the quick brown fox") and text.contains("Interruptions: 0")
+  })
+}
+
 type FaultSeconds = Int where 0 <= it <= 10
 type SaveSeconds = Int where 0 <= it <= 4
 
