@@ -1,18 +1,16 @@
 # Notes
 
-## Open questions
-None.
-
 ## Rules that must always hold
-1. An answer that I was shown as saved is never lost. It counts, unless I changed it or chose to
-   give it up.
-2. A section that has closed never reopens, and its answers never change.
+1. An answer that I was shown as saved is never lost, whatever other runner was left open. It
+   counts, unless I changed it or chose to give it up.
+2. A section that has closed never reopens, and its answers never change, whatever other runner was
+   left open.
 3. However often the runner is killed, the refunds never add up to more than the exam's allowance.
 4. A replacement question has the same topic and points, and I have never seen it.
 5. Nobody buys thinking time: all the time that the boot clock shows, or the date over a reboot, is
-   charged or refunded, once any choice about it is settled. After a refund no question that was
-   seen before it can be answered. Nor can one after a reboot, while the spares last, unless it was
-   kept under `any_boot`. No question is seen before its section opens.
+   charged or refunded, once any choice about it is settled. After a refund I can't write or change
+   an answer to any question that I saw before it. Nor can I after a reboot, while the spares last,
+   unless it was kept under `any_boot`. No question is seen before its section opens.
 6. The instructor is told of every interruption, and gets every answer that was saved. They're also
    told of time that only the date shows, and of each seen question that stayed open or was kept
    over a reboot.
@@ -21,18 +19,15 @@ None.
    without the offer of that spare.
 8. I never see a spare while the draft that it would replace still counts, and I can never go back
    to that draft.
-9. After a refund, I can't change my answer to any question that I saw before it.
+9. My draft stops counting only if its spare is saved in its place while the section is open. There
+   is one exception. A save that ends too late is undone by the next, so the spare stands if the
+   runner dies between the two.
 10. I get the refund or I keep my questions, never both, and I'm shown no question until that's
-    settled and saved.
-11. If I keep my questions, they and my answers are as I left them, and all the time that the clocks
-    show has been charged.
-12. Using the list of questions never changes or loses anything that I've typed.
-13. What the list says of each answer is true of what's saved.
-14. An answer that I was shown as saved is never lost, and a closed section never reopens, whatever
-    other runner was left open.
-15. Looking at the list never changes what I'm refunded, and never shows me a question that I haven't
-    seen.
-16. My draft stops counting only if its spare is saved in its place while the section is open.
+    settled and saved. If I keep them, they and my answers are as I left them, and all the time that
+    the clocks show has been charged.
+11. What the list of questions says of each answer is true of what's saved. Using the list never
+    changes or loses anything that I've typed. Looking at it never changes what I'm refunded, and
+    never shows me a question that I haven't seen.
 
 ## Other rules
 - The exam starts at the student's Ctrl-G. It has no opening or closing date.
@@ -43,17 +38,15 @@ None.
 - Spares are used in the file's order. A question that was never shown isn't replaced.
 - The list says `no answer` of a blank question even if it's locked, so that it agrees with the
   count that's shown before a section is closed.
-- If the save after Ctrl-Y fails, the draft is given up at the first save that works, unless the
-  section has run out when that ends. If the runner ends before that, the draft and its offer stand.
-- In the same way, a choice between a refund and the questions takes effect at the first save that
-  works. If the runner ends before that, the choice is still open.
+- If the save after Ctrl-Y fails, the spare is taken or the choice is settled at the first save that
+  works, though a spare still has to be in time for rule 9. If the runner ends before that, the
+  offer or the choice stands.
 - A clock that's caught being set back rules out keeping for that interruption and any open choice.
   A later interruption can have a choice again.
 - An interruption that ends a choice, by its length or because keeping isn't allowed after it, isn't
   part of that choice. It's settled and listed as under `never`.
 - While a choice is open, its refund is neither charged nor refunded, so the screen's top line and
-  the section's time in the report are as if it were taken. The report still has the text of the
-  questions that were seen.
+  the section's time in the report are as if it were taken.
 - A sleep of under 1 s is charged, and isn't an interruption. All that happens between two saved
   marks is one interruption, so a freeze with a sleep in it is listed as a sleep, at their full
   length.
