@@ -114,6 +114,20 @@ test "so does an interruption, even one that Ctrl-Y is the first to find" {
   expect student.sees("Write 13 in binary.") and student.sees(offer)
 }
 
+test "a failed save cancels the question about giving a draft up only if a key is typed" {
+  var student = offered_a_spare()
+  student.press(ask)
+  Fs.free_bytes = 0
+  student.wait(1s)
+  typed = each("", "x")
+  student.press(typed)
+  expect student.sees("NOT SAVED")
+
+  Fs.free_bytes = 1_000_000
+  student.wait(1s)
+  expect student.sees(if typed == "" { warning } else { offer })
+}
+
 test "an offer stands through restarts and interruptions, and so does taking it" {
   _ = offered_a_spare()
   var student = sit()
@@ -174,6 +188,19 @@ test "a spare isn't shown until giving up the draft has been saved" {
   student = sit()
   student.press(go_on)
   expect student.sees(offer) and counted().contains("> 11\n")
+}
+
+test "a spare that's waiting to be saved ends with its runner" {
+  var student = offered_a_spare()
+  Fs.free_bytes = 0
+  student.press(ask + confirm)
+  student.screen.runner.act(:quit)
+
+  Fs.free_bytes = 1_000_000
+  student = sit()
+  student.press(go_on)
+  expect student.sees("Write 13 in binary.") and student.answer() == "11" and student.sees(offer)
+  expect counted().contains("> 11\n") and not report_text().contains("bin-2")
 }
 
 test "a choice whose save failed takes effect when the disk works again" {

@@ -1,13 +1,20 @@
 // The keys that edit an answer.
 import unix { FakeProcess, Process }
 import ./storage
-import ./student { back, begin, disk_with_boot_id, report_text }
+import ./student { ask, back, begin, disk_with_boot_id, list, report_text }
 
 const ctrl_k = "\x0b"
 const ctrl_u = "\x15"
+const ctrl_p = "\x10"
+const ctrl_w = "\x17"
+const ctrl_z = "\x1a"
+const undo = "\x1f"
+const escape = "\x1b"
 const home = "\x1b[H"
 
 with Fs, Disk, FileInfo, FileControl = disk_with_boot_id(), Process = FakeProcess.new()
+
+fn saved_answer() -> Text { storage.load("desk").sitting.sheet.items[0].answer }
 
 test "Ctrl-U and Ctrl-K do nothing in an answer" {
   var student = begin()
@@ -36,7 +43,27 @@ test "the other editing keys do what README.md says" {
 
   var student = begin()
   student.press("one two" + keys + "\t")
-  expect storage.load("desk").sitting.sheet.items[0].answer == answer
+  expect saved_answer() == answer
+}
+
+test "undo goes back past a look at the list, and not past a move" {
+  var student = begin()
+  student.press("one two" + ctrl_w + list + escape)
+  student.press(undo)
+  student.wait(1s)
+  expect saved_answer() == "one two"
+
+  student.press(ctrl_w + "\t" + back + undo)
+  student.wait(1s)
+  expect saved_answer() == "one "
+}
+
+test "Ctrl-P and Ctrl-N move by a line, and Ctrl-Z does nothing" {
+  var student = begin()
+  student.press("ab\rcd" + ctrl_p + ask + "!" + ctrl_z + "?")
+  student.wait(1s)
+  text = report_text()
+  expect text.contains("    > ab\n    > cd!?\n") and text.contains("Interruptions: 0")
 }
 
 // What a terminal sends for each ASCII key, alone or with Alt, and for each of its editing and
@@ -60,6 +87,6 @@ test "no key takes more than a word from a saved answer" {
   student.press(words.join(" ") + "\t" + back + each("", home))
   student.press(each(every_key()))
   student.wait(1s)
-  saved = storage.load("desk").sitting.sheet.items[0].answer
+  saved = saved_answer()
   expect words.count(word => not saved.contains(word)) <= 1
 }

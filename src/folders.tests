@@ -21,6 +21,22 @@ test "a file that's deleted is saved again, but not into a folder that has taken
   expect student.sees("NOT SAVED") and io.list_names("desk").is_empty()
 }
 
+test "a file that's overwritten is left alone, and the exam goes on when it's put back" {
+  var student = begin()
+  student.press("11")
+  student.wait(1s)
+  own = on_disk()
+  io.save("desk/sitting", "shopping list")
+  student.wait(1s)
+  expect student.sees("the folder now holds a different sitting")
+  expect io.read_text("desk/sitting") == "shopping list"
+
+  io.save("desk/sitting", own)
+  student.wait(1s)
+  expect student.sees("Write 13 in binary.") and student.sees("Saved as a draft")
+  expect student.answer() == "11" and report_text().contains("Interruptions: 0")
+}
+
 test "a runner knows its own sitting, however far its failed saves got" {
   var student = begin()
   student.press("11")

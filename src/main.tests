@@ -8,6 +8,13 @@ fn with_exam(scene: fn()) {
   scenarios.run(main, autostart: false, files: [("exam.json", samples.exam_json())], scene)
 }
 
+test "a wrong command line exits with 2, and points to --help" with scenarios {
+  with_exam(() => {
+    refused = run_command(each("", "mark x", "issue exam.json bo"))
+    expect refused.exit_code == 2 and refused.stdout == "" and refused.stderr.contains("--help")
+  })
+}
+
 test "check lists each student's times" with scenarios {
   with_exam(() => {
     expect run_command("check exam.json") == CommandResult {
@@ -56,6 +63,19 @@ test "check says what's wrong with a file" with scenarios {
     expect run_command("check exam.json") == CommandResult {
       exit_code: 1,
       stderr: "examclock: exam.json: two questions have the id bin-1\n",
+    }
+  })
+}
+
+test "check refuses two questions that differ only in indentation" with scenarios {
+  with_exam(() => {
+    source = samples.exam_json()
+      .replace("Write 13 in binary.", `if x:\n    f()\n    g()`)
+      .replace("Write 22 in binary.", `if x:\n    f()\ng()`)
+    write_file("exam.json", source)
+    expect run_command("check exam.json") == CommandResult {
+      exit_code: 1,
+      stderr: "examclock: exam.json: questions bin-1 and bin-2 have the same text\n",
     }
   })
 }

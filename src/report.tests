@@ -95,6 +95,16 @@ test "a tab reaches the next multiple of 8 columns" {
   expect text(sitting).contains(">         a = 1\n    > abc     d\n    >         b = 2\n")
 }
 
+test "a question's tabs are expanded too, and its line that starts with > is left as it is" {
+  var paper = samples.paper_for("bo")
+  paper.sections[0].questions[0].text = "日本\tx\n> 1 + 1"
+  var sitting = Sitting.new(paper)
+  sitting.catch_up(first_reading(), true)
+  sitting.proceed()
+  sitting.write("2")
+  expect text(sitting).contains("(binary, 2 points)\n    日本    x\n    > 1 + 1\n    > 2\n\n")
+}
+
 test "a date that was set back is pointed out, however far" {
   var sitting = begun()
   date = Moment.from_seconds(each(0, -100_000_000_000))

@@ -92,6 +92,20 @@ test "a stray key doesn't close a section, or end a break" with scenarios {
   })
 }
 
+test "the question about closing outlasts Ctrl-Z, and keys typed while saves fail" with scenarios {
+  with_sitting(() => {
+    student = begin()
+    press(student, "\x18\x1a", "You can't come back to it.")
+    set_disk_fault(:full)
+    press(student, "", "NOT SAVED")
+    student.type_text("x\x19")
+    wait(100ms)
+    set_disk_fault(:ok)
+    press(student, "", "You can't come back to it.")
+    press(student, "\x19", "Numbers is closed")
+  })
+}
+
 test "a long title hides neither the countdown nor the warning about closing" with scenarios {
   with_sitting(() => {
     title = "Part A: processes, threads, scheduling and synchronization (answer all)"
@@ -432,6 +446,27 @@ test "on a slow disk, what's typed is saved within three saves" with scenarios {
     wait(time * 3)
     text = report_text()
     expect text.contains("> the quick brown fox") and text.contains("Interruptions: 0")
+  })
+}
+
+test "a draft and its offer stand if the student quits before the spare can be saved"
+    with scenarios {
+  with_sitting(() => {
+    press(begin(), "11", "Saved as a draft")
+    power_loss()
+    move_clock(20s)
+    write_file(boot_id, "second")
+    student = sit("Your exam was interrupted")
+    press(student, go_on, "Press Ctrl-N")
+    set_disk_fault(each(scenarios.DiskFault.full, :error))
+    student.type_text("\x0e\x19" + quit)
+    expect student.wait_for_exit(1s) == 1
+
+    set_disk_fault(:ok)
+    resumed = sit("Your exam was interrupted")
+    press(resumed, go_on, "Write 13 in binary.")
+    expect ["11", "it counts", "Press Ctrl-N"].all(text => shown(resumed).contains(text))
+    expect report_text().contains("> 11\n") and not report_text().contains("bin-2")
   })
 }
 
