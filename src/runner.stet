@@ -4,7 +4,7 @@ import io
 import ./gap { max_silence }
 import ./machine { Machine }
 import ./millis { Millis }
-import ./sheet { answers_still_count, follows }
+import ./sheet { answers_still_count, follows, other_answers_still_count }
 import ./sitting { Sitting }
 import ./storage { SittingFile }
 
@@ -34,9 +34,9 @@ pub type Runner {
   file: SittingFile,
   machine: Machine,
   sitting: Sitting,
-  is_taking_spare: Bool = false,          // it was asked for, and has yet to be saved
   next_mark: Millis = 0,                  // an uptime
   pub readonly trouble: Trouble? = none,  // why the sitting isn't on the disk as it is here
+  giving_up: Size? = none,                // a draft whose spare is waiting for the disk to work
   pub draft: Text = "",                   // the answer to the current question, as typed so far
 }
   // A method that changes the sitting either saves it, or leaves it hidden behind `trouble`.
@@ -56,6 +56,19 @@ pub type Runner {
       and @sitting.account().size >= (old @sitting).account().size
   }
 
+  // While a spare waits, the exam is hidden, and the student is still at its draft.
+  claim if @giving_up is some(index) {
+    @trouble is not none
+      and @sitting.current() == index
+      and @sitting.sheet.items[index].status is :offered(_)
+  }
+
+  // Only `act` can be told to take a spare. Other methods can at most finish taking that one.
+  claim every pub method except [act] {
+    other_answers_still_count(old @sitting.sheet.items, @sitting.sheet.items, old @giving_up)
+      and (@giving_up is none or @giving_up == old @giving_up)
+  }
+
 // Accounts for the time since the last run. The caller has to hold the folder's lock.
 pub fn Runner.resume(take file: SittingFile, machine: Machine, take sitting: Sitting) -> Runner {
   claim if result.trouble is none {
@@ -70,6 +83,10 @@ pub fn Runner.resume(take file: SittingFile, machine: Machine, take sitting: Sit
   claim if (old sitting).timer.is_running() {
     result.sitting.account().size == (old sitting).account().size + 1
   }
+
+  // A new runner hasn't been told to take any spare.
+  claim result.giving_up is none
+  claim answers_still_count((old sitting).sheet.items, result.sitting.sheet.items)
 
   sitting.catch_up(machine.read_clocks(), true)
   var runner = Runner { file, machine, sitting }
@@ -139,9 +156,11 @@ pub fn Runner.act(edit self, action: Action) {
     }
   }
 
-  claim if action is not :take_spare and not old @is_taking_spare {
-    answers_still_count(old @sitting.sheet.items, @sitting.sheet.items)
-  }
+  // An answer stops counting only after the runner was told to take its spare, by this call or by
+  // one whose save failed.
+  spec chosen = if action is :take_spare { (old @sitting).current() } else { old @giving_up }
+  claim other_answers_still_count(old @sitting.sheet.items, @sitting.sheet.items, chosen)
+  claim @giving_up is none or @giving_up == chosen
 
   // One question's draft is never carried over to another, where it would wipe out the answer.
   claim if @sitting.current() is some(index) {
@@ -150,7 +169,7 @@ pub fn Runner.act(edit self, action: Action) {
   }
 
   // No marks are made until the disk works again, so that the wait is recorded as an interruption.
-  if @trouble is not none { @save() }
+  if @trouble is not none { @retry_save() }
   if @trouble is not none { return }
 
   @sitting.write(@draft)
@@ -163,7 +182,7 @@ pub fn Runner.act(edit self, action: Action) {
       :mark => {}
       :proceed => @sitting.proceed()
       :move_by(places) => @sitting.move_by(places)
-      :take_spare => @is_taking_spare = true
+      :take_spare => return @take_spare()
       :take_refund => @sitting.take_refund()
       :keep_questions => @sitting.keep_questions()
       :close_section => @sitting.close_section()
@@ -173,6 +192,31 @@ pub fn Runner.act(edit self, action: Action) {
 
   @draft = @current_answer()
   @save()
+}
+
+fn Runner.retry_save(edit self) {
+  if @giving_up is none { @save() } else { @take_spare() }
+}
+
+// Other actions change the sitting and then save it. This one saves a copy first, since a slow or
+// failing save may outlast the section, and the draft would then be lost for a question that the
+// student never saw.
+fn Runner.take_spare(edit self) {
+  @draft = @current_answer()
+  var taken = copy @sitting
+  taken.take_spare()
+  if taken == @sitting or not is_still_open(taken, @machine) { return @save() }
+
+  @record_save(try_save(edit @file, taken))
+  if @trouble is not none {
+    @giving_up = @sitting.current()
+  } else if is_still_open(taken, @machine) {
+    @sitting = taken
+    @draft = @current_answer()
+  } else {
+    // The spare reached the disk too late. It stands if the runner dies before this undoes it.
+    @save()
+  }
 }
 
 // Changes whenever time alone has changed what the student is looking at.
@@ -188,40 +232,27 @@ fn is_still_open(sitting: Sitting, computer: Machine) -> Bool {
   later.timer.closed.size == sitting.timer.closed.size
 }
 
-// A spare is taken only once it has been saved in its draft's place, with the section still open.
-fn Runner.write_file(edit self) {
-  if @is_taking_spare {
-    var taken = copy @sitting
-    taken.take_spare()
-    if taken != @sitting and is_still_open(taken, @machine) {
-      storage.save(edit @file, taken)
-      if is_still_open(taken, @machine) {
-        (@sitting, @is_taking_spare) = (taken, false)
-        @draft = @current_answer()
-        return
-      }
-    }
+fn Runner.save(edit self) { @record_save(try_save(edit @file, @sitting)) }
 
-    @is_taking_spare = false
-  }
-
-  storage.save(edit @file, @sitting)
-}
-
-fn Runner.save(edit self) {
-  @write_file() catch e {
-    @trouble = match e {
+// Returns none if the sitting is now on the disk.
+fn try_save(edit file: SittingFile, sitting: Sitting) -> Trouble? {
+  storage.save(edit file, sitting) catch e {
+    return match e {
       storage.Replaced(_) => :different_sitting
       io.Error(reason) => :disk("{reason}")
     }
-
-    @next_mark = machine.uptime() + mark_interval
-    return
   }
 
+  none
+}
+
+// Notes how a save ended, and sets the time of the next.
+fn Runner.record_save(edit self, take trouble: Trouble?) {
+  (@trouble, @giving_up) = (trouble, none)
+
   // The interval starts after the save, so that a slow disk still leaves time for typing.
-  @trouble = none
   @next_mark = machine.uptime() + mark_interval
+  if @trouble is not none { return }
   if @sitting.mark is some(mark) and @sitting.timer.time_left() is some(left) {
     // An open choice ends before its section does.
     deadline = left - @sitting.at_stake()

@@ -126,9 +126,14 @@ pub spec fn same_answers(before: [Item], after: [Item]) -> Bool {
 
 // Whether each answer that counted still does, unless it's now blank.
 pub spec fn answers_still_count(before: [Item], after: [Item]) -> Bool {
+  other_answers_still_count(before, after, none)
+}
+
+// The same, apart from any one that the student gave up.
+pub spec fn other_answers_still_count(before: [Item], after: [Item], given_up: Size?) -> Bool {
   before.size == after.size and every index in 0..before.size {
     if before[index].status is not :replaced(_) and after[index].status is :replaced(_) {
-      after[index].answer.is_blank()
+      after[index].answer.is_blank() or given_up == index
     }
   }
 }
