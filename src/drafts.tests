@@ -1,13 +1,11 @@
 // What becomes of a draft after an interruption, from the keys to the report.
 import unix { FakeProcess, Process }
+import ./keyboard { back, close_section, ctrl, go_on, paste, take_spare, up }
 import ./paper { Paper, Question, Section }
 import ./samples
 import ./sitting { Sitting }
 import ./storage
-import ./student {
-  Student, ask, back, begin, boot_id, close_section, confirm, counted, disk_with_boot_id, go_on,
-  report_text, sit,
-}
+import ./student { Student, begin, boot_id, counted, disk_with_boot_id, report_text, sit }
 
 const offer = "Press Ctrl-N"
 const warning = "The draft will stop counting"
@@ -30,9 +28,9 @@ fn interrupted_essay() -> Student {
 
 test "an essay that was touched up just before an outage counts" {
   var student = interrupted_essay()
-  student.press(each("", go_on, go_on + ask))
+  student.press(each("", go_on, go_on + ctrl('n')))
   student.wait(10s)
-  student.press(confirm)
+  student.press(ctrl('y'))
   expect student.sees("The exam is over")
 
   text = report_text()
@@ -67,9 +65,9 @@ test "the instructions explain the offer, and fit the screen" {
 
 test "a draft is given up for a new question" {
   var student = offered_a_spare()
-  student.press(ask)
+  student.press(ctrl('n'))
   expect student.sees(warning) and not student.sees("Write 22")
-  student.press(confirm)
+  student.press(ctrl('y'))
   expect student.sees("Write 22 in binary.") and student.sees("No answer yet")
   student.press("10110" + close_section)
 
@@ -87,10 +85,10 @@ test "a draft is given up for a new question" {
 
 test "an offer stands through moves, and ends with its section" {
   var student = offered_a_spare()
-  student.press(ask + "x" + "01")
+  student.press(ctrl('n') + "x" + "01")
   student.press("\t47" + back)
   expect student.sees("Write 13 in binary.") and student.sees(offer)
-  student.press(close_section + ask + confirm)
+  student.press(close_section + take_spare)
   expect student.sees("Numbers is closed")
   expect counted().contains("binary.\n    > 11\n") and counted().contains("decimal.\n    > 47\n")
   expect not report_text().contains("Replaced questions") and not report_text().contains("bin-2")
@@ -98,25 +96,25 @@ test "an offer stands through moves, and ends with its section" {
 
 test "any other key cancels the question about giving a draft up" {
   var student = offered_a_spare()
-  student.press(ask)
-  student.press(each("y", "\r", "\t", ask, go_on, "\x18", "\x1a", "\x1b[A", "\x1b[200~y\x1b[201~"))
-  student.press(confirm)
+  student.press(ctrl('n'))
+  student.press(each("y", "\r", "\t", ctrl('n'), go_on, ctrl('x'), ctrl('z'), up, paste("y")))
+  student.press(ctrl('y'))
   expect student.sees("Write 13 in binary.") and student.sees(offer)
 }
 
 test "so does an interruption, even one that Ctrl-Y is the first to find" {
   var student = offered_a_spare()
-  student.press(ask)
+  student.press(ctrl('n'))
   Process.time_asleep += each(1s, 20s)
-  student.press(each("", confirm))
+  student.press(each("", ctrl('y')))
   expect student.sees("Your exam was interrupted")
-  student.press(go_on + confirm)
+  student.press(go_on + ctrl('y'))
   expect student.sees("Write 13 in binary.") and student.sees(offer)
 }
 
 test "a failed save cancels the question about giving a draft up only if a key is typed" {
   var student = offered_a_spare()
-  student.press(ask)
+  student.press(ctrl('n'))
   Fs.free_bytes = 0
   student.wait(1s)
   typed = each("", "x")
@@ -134,7 +132,7 @@ test "an offer stands through restarts and interruptions, and so does taking it"
   student.close_lid(20s)
   student.press(go_on)
   expect student.sees(offer) and report_text().contains("Refunded: 0:40 of")
-  student.press(ask + confirm)
+  student.press(take_spare)
   expect student.sees("Write 22 in binary.")
 
   student = sit()
@@ -148,9 +146,9 @@ test "a blank question is replaced at once, and a finished answer gets no offer"
   student.press("1101\t  ")
   student.close_lid(20s)
   expect student.sees("Question 1.2 (hex-1) was replaced") and not student.sees("offered")
-  student.press(go_on + ask + confirm)
+  student.press(go_on + take_spare)
   expect student.sees("Write 0x3C in decimal.") and student.sees("No answer yet")
-  student.press(back + ask + confirm)
+  student.press(back + take_spare)
   expect student.sees("Write 13 in binary.") and student.sees("Saved, and locked")
   expect not student.sees(offer) and counted().contains("> 1101\n")
 }
@@ -172,16 +170,16 @@ test "a spare that's set aside serves no other question" {
   student.press(go_on + "\tsecond")
   student.close_lid(20s)
   expect student.sees("Refunded 0:00, since there were too few spare questions")
-  student.press(go_on + " try" + back + ask + confirm)
+  student.press(go_on + " try" + back + take_spare)
   expect student.sees("Riddle C") and counted().contains("Riddle B\n    > second try\n")
 }
 
 test "a spare isn't shown until giving up the draft has been saved" {
   var student = offered_a_spare()
-  student.press(ask)
+  student.press(ctrl('n'))
   Fs.free_bytes = 0
   student.wait(each(0s, 2s))
-  student.press(confirm)
+  student.press(ctrl('y'))
   expect student.sees("NOT SAVED") and not student.sees("Write 22")
 
   Fs.free_bytes = 1_000_000
@@ -193,7 +191,7 @@ test "a spare isn't shown until giving up the draft has been saved" {
 test "a spare that's waiting to be saved ends with its runner" {
   var student = offered_a_spare()
   Fs.free_bytes = 0
-  student.press(ask + confirm)
+  student.press(take_spare)
   student.screen.runner.act(:quit)
 
   Fs.free_bytes = 1_000_000
@@ -205,9 +203,9 @@ test "a spare that's waiting to be saved ends with its runner" {
 
 test "a choice whose save failed takes effect when the disk works again" {
   var student = offered_a_spare()
-  student.press(ask)
+  student.press(ctrl('n'))
   Fs.free_bytes = 0
-  student.press(confirm)
+  student.press(ctrl('y'))
   student.wait(10s)
   Fs.free_bytes = 1_000_000
   student.wait(1s)
@@ -218,7 +216,7 @@ test "a choice whose save failed takes effect when the disk works again" {
 test "but the offer wasn't taken if the section has run out by then" {
   var student = offered_a_spare()
   Fs.free_bytes = 0
-  student.press(ask + confirm)
+  student.press(take_spare)
   student.wait(10m + 10s)
   Fs.free_bytes = 1_000_000
   student.wait(1s)
@@ -255,14 +253,14 @@ test "what's shown as saved counts until it's given up, and is fixed by a refund
   var on_page = Text("Write 13 in binary.")
   for turn, move in moves {
     refunded = storage.load("desk").sitting.refunded()
-    if move is :ask_and_confirm { student.press(ask) }
+    if move is :ask_and_confirm { student.press(ctrl('n')) }
     if move is :confirm | :ask_and_confirm and student.sees(warning) { given_up.add(on_page) }
     match move {
       :type_more => student.press("w{turn}.")
       :next => student.press("\t")
       :go_on => student.press(go_on)
-      :ask => student.press(ask)
-      :confirm | :ask_and_confirm => student.press(confirm)
+      :ask => student.press(ctrl('n'))
+      :confirm | :ask_and_confirm => student.press(ctrl('y'))
       :close => student.press(close_section)
       :sleep => student.close_lid(20s)
       :kill => student = sit()

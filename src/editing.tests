@@ -1,16 +1,8 @@
 // The keys that edit an answer.
 import unix { FakeProcess, Process }
+import ./keyboard { alt, back, backspace, ctrl, delete, enter, escape, home, list, undo }
 import ./storage
-import ./student { ask, back, begin, disk_with_boot_id, list, report_text }
-
-const ctrl_k = "\x0b"
-const ctrl_u = "\x15"
-const ctrl_p = "\x10"
-const ctrl_w = "\x17"
-const ctrl_z = "\x1a"
-const undo = "\x1f"
-const escape = "\x1b"
-const home = "\x1b[H"
+import ./student { begin, disk_with_boot_id, report_text }
 
 with Fs, Disk, FileInfo, FileControl = disk_with_boot_id(), Process = FakeProcess.new()
 
@@ -18,7 +10,7 @@ fn saved_answer() -> Text { storage.load("desk").sitting.sheet.items[0].answer }
 
 test "Ctrl-U and Ctrl-K do nothing in an answer" {
   var student = begin()
-  for keys in ["line one\rsecond paragraph" + ctrl_u, home + ctrl_k] {
+  for keys in ["line one\rsecond paragraph" + ctrl('u'), home + ctrl('k')] {
     student.press(keys)
     student.wait(1s)
     expect student.sees("line one") and student.sees("second paragraph")
@@ -28,17 +20,17 @@ test "Ctrl-U and Ctrl-K do nothing in an answer" {
 
 test "the other editing keys do what README.md says" {
   (keys, answer) = each(
-    ("\x02\x02\x06|", "one tw|o"),
-    ("\x1bb\x1bb\x1bf|", "one| two"),
-    ("\x01|\x05|", "|one two|"),
-    ("\r\x10|", "|one two\n"),
-    ("\x7f\x08\x01\x1b[3~", "ne t"),
-    ("\x17", "one "),
-    ("\x1b\x7f", "one "),
-    ("\x01\x1bd", " two"),
-    ("\x17\x01\x19", "twoone "),
-    ("\x17\x1f", "one two"),
-    ("\x17\x1f\x1b\x1f", "one "),
+    (ctrl('b') + ctrl('b') + ctrl('f') + "|", "one tw|o"),
+    (alt("b") + alt("b") + alt("f") + "|", "one| two"),
+    (ctrl('a') + "|" + ctrl('e') + "|", "|one two|"),
+    (enter + ctrl('p') + "|", "|one two\n"),
+    (backspace + ctrl('h') + ctrl('a') + delete, "ne t"),
+    (ctrl('w'), "one "),
+    (alt(backspace), "one "),
+    (ctrl('a') + alt("d"), " two"),
+    (ctrl('w') + ctrl('a') + ctrl('y'), "twoone "),
+    (ctrl('w') + undo, "one two"),
+    (ctrl('w') + undo + alt(undo), "one "),
   )
 
   var student = begin()
@@ -48,19 +40,19 @@ test "the other editing keys do what README.md says" {
 
 test "undo goes back past a look at the list, and not past a move" {
   var student = begin()
-  student.press("one two" + ctrl_w + list + escape)
+  student.press("one two" + ctrl('w') + list + escape)
   student.press(undo)
   student.wait(1s)
   expect saved_answer() == "one two"
 
-  student.press(ctrl_w + "\t" + back + undo)
+  student.press(ctrl('w') + "\t" + back + undo)
   student.wait(1s)
   expect saved_answer() == "one "
 }
 
 test "Ctrl-P and Ctrl-N move by a line, and Ctrl-Z does nothing" {
   var student = begin()
-  student.press("ab\rcd" + ctrl_p + ask + "!" + ctrl_z + "?")
+  student.press("ab\rcd" + ctrl('p') + ctrl('n') + "!" + ctrl('z') + "?")
   student.wait(1s)
   text = report_text()
   expect text.contains("    > ab\n    > cd!?\n") and text.contains("Interruptions: 0")

@@ -2,10 +2,11 @@
 import io
 import tasks
 import unix { FakeProcess, Process }
+import ./keyboard { close_section, go_on }
 import ./samples
 import ./sitting { Sitting }
 import ./storage
-import ./student { Student, begin, close_section, disk_with_boot_id, go_on, report_text, sit }
+import ./student { Student, begin, disk_with_boot_id, report_text, sit }
 
 with Fs, Disk, FileInfo, FileControl = disk_with_boot_id(), Process = FakeProcess.new()
 

@@ -2,18 +2,16 @@
 import clock { FakeClock }
 import tasks
 import unix { FakeProcess, Process }
+import ./keyboard {
+  back, close_section, ctrl, go_on, keep_questions, page_down, paste, take_refund, take_spare,
+}
 import ./millis { clock_text }
 import ./paper { Keep, Paper }
 import ./samples { paper_with }
 import ./sitting { Sitting }
 import ./storage
-import ./student {
-  Student, ask, back, begin, boot_id, close_section, confirm, counted, disk_with_boot_id, go_on,
-  reboot, report_text, sit,
-}
+import ./student { Student, begin, counted, disk_with_boot_id, reboot, report_text, sit }
 
-const take_refund = "\x12"
-const keep = "\x0b"
 const offer = "Press Ctrl-N"
 
 with Clock = FakeClock.new()
@@ -46,10 +44,10 @@ test "a student turns a refund down, and finishes the essay" {
   expect student.is_offered("0:55", "1:55", "1:00") and student.sees("Question 2.1 is locked")
   expect not student.sees("Why") and not student.sees("disk-2")
   notice = student.shown
-  student.press(go_on + "typing\t" + close_section + ask + confirm)
+  student.press(go_on + "typing\t" + close_section + take_spare)
   expect student.shown == notice
 
-  student.press(keep + confirm + " was not synced")
+  student.press(keep_questions + " was not synced")
   expect student.sees("1:00 left") and student.sees("Why can a power cut")
   student.wait(1s)
   text = report_text()
@@ -64,7 +62,7 @@ test "taking the refund gives what an exam with no choice does" {
   setting = each(Keep.all)
   var student = cut_off_essay(setting)
   expect student.sees("Ctrl-K") == (setting is :any_boot)
-  student.press(if setting is :any_boot { take_refund + confirm } else { go_on })
+  student.press(if setting is :any_boot { take_refund } else { go_on })
   expect student.sees("1:55 left") and student.sees("it counts") and student.sees(offer)
   expect counted().contains("> The cache\n") and counted().contains("Refunded: 0:55 of")
 }
@@ -74,13 +72,13 @@ test "each interruption that comes after a choice has its own" {
   student.close_lid(20s)
   expect student.is_offered("0:20", "9:00", "8:40")
   expect student.sees("Question 1.1 is locked, and") and student.sees("Question 1.2 is replaced")
-  student.press(take_refund + "x" + confirm)
+  student.press(ctrl('r') + "x" + ctrl('y'))
   expect student.is_offered("0:20", "9:00", "8:40")
-  student.press(keep + confirm)
+  student.press(keep_questions)
   expect student.sees("Write 0x2F") and student.sees("No answer yet")
 
   student.close_lid(30s)
-  student.press(take_refund + confirm)
+  student.press(take_refund)
   expect student.sees("8:40 left") and student.sees("Write 0x3C")
   text = report_text()
   expect text.contains("bin-1 (binary, 2 points, locked") and text.contains("1.2 hex-2")
@@ -98,8 +96,8 @@ test "later interruptions join an open choice" {
   expect text.contains("A CHOICE IS OPEN") and text.contains("Refunded: 0:00 of")
   expect counted().contains("> 11\n") and not text.contains("bin-2")
 
-  (key, left) = each((take_refund, "7:50"), (keep, "2:30"))
-  student.press(key + confirm)
+  (keys, left) = each((take_refund, "7:50"), (keep_questions, "2:30"))
+  student.press(keys)
   expect student.sees("{left} left") and student.sees("Write 13")
   expect report_text().contains("Interruptions: 3") and not report_text().contains("CHOICE")
 }
@@ -108,16 +106,16 @@ test "the refund is taken for a student who lets the time for keeping run out" {
   var student = cut_off_essay()
   student.wait(15s)
   expect student.is_offered("0:55", "1:40", "0:45")
-  student.press(keep)
+  student.press(ctrl('k'))
   student.wait(44_900ms)
   expect student.sees("Keep your questions, which leaves 0:01")
 
   // Ctrl-Y may be the first to find that out.
   _ = tasks.sleep(100ms)
-  student.press(each("", confirm))
+  student.press(each("", ctrl('y')))
   expect student.sees("The refund of 0:55 was taken for the student") and student.sees("0:55 left")
   notice = student.shown
-  student.press(confirm)
+  student.press(ctrl('y'))
   expect student.shown == notice and report_text().contains("was taken for the student")
   student.press(go_on)
   expect student.sees("it counts") and student.sees(offer)
@@ -132,8 +130,8 @@ test "a reboot with no refund has a choice too" {
   _ = a_minute_in("11")
   var student = reboot(10s, 10s)
   expect student.is_offered("0:00", "8:50", "8:50")
-  (key, answer) = each((keep, "1101"), (take_refund, "11"))
-  student.press(key + confirm + "01")
+  (keys, answer) = each((keep_questions, "1101"), (take_refund, "11"))
+  student.press(keys + "01")
   expect student.sees("8:50 left") and student.answer() == answer
 }
 
@@ -143,21 +141,21 @@ test "the refund is taken for a student whose clock is caught being set back" {
   Clock.ms -= 3_600_000
   student = reboot(10s, 10s)
   expect student.sees("The refund of 0:20 was taken for the student") and student.sees("8:50 left")
-  student.press(keep + confirm + go_on)
+  student.press(keep_questions + go_on)
   expect student.sees("it counts") and student.sees(offer)
 }
 
 test "no question is shown until the choice has been saved" {
   var student = cut_off_essay()
-  student.press(each(keep, take_refund))
+  student.press(each(ctrl('k'), ctrl('r')))
   Fs.free_bytes = 0
-  student.press(confirm)
+  student.press(ctrl('y'))
   expect student.sees("NOT SAVED") and not student.sees("Why")
 
   Fs.free_bytes = 1_000_000
   student = sit()
   expect student.is_offered("0:55", "1:55", "1:00")
-  student.press(keep + confirm)
+  student.press(keep_questions)
   expect student.sees("Why can a power cut")
 
   student = sit()
@@ -168,9 +166,9 @@ test "no question is shown until the choice has been saved" {
 
 test "a choice whose save failed takes effect when the disk works again" {
   var student = cut_off_essay()
-  student.press(keep)
+  student.press(ctrl('k'))
   Fs.free_bytes = 0
-  student.press(confirm)
+  student.press(ctrl('y'))
   student.wait(10s)
   Fs.free_bytes = 1_000_000
   student.wait(1s)
@@ -188,7 +186,7 @@ test "an interruption that takes no question away has no choice" {
 test "nor has one that finds every seen question already locked" {
   var student = a_minute_in("11")
   student.close_lid(20s)
-  student.press(take_refund + confirm)
+  student.press(take_refund)
   student.close_lid(19s)
   expect student.sees("Refunded 0:19") and not student.sees("Ctrl-K")
 }
@@ -205,37 +203,37 @@ test "nor has one for which the spares are too few" {
 test "any other key cancels the confirmation" {
   var student = a_minute_in("11")
   student.close_lid(20s)
-  student.press(each(keep, take_refund))
+  student.press(each(ctrl('k'), ctrl('r')))
   expect student.sees("This can't be undone") and not student.sees("Write")
-  student.press(each("y", "\r", "\t", keep, take_refund, go_on, "\x1a", "\x1b[200~y\x1b[201~"))
-  student.press(confirm)
+  student.press(each("y", "\r", "\t", ctrl('k'), ctrl('r'), go_on, ctrl('z'), paste("y")))
+  student.press(ctrl('y'))
   expect student.is_offered("0:20", "9:00", "8:40")
 }
 
 test "so does an interruption, even one that Ctrl-Y is the first to find" {
   var student = a_minute_in("11")
   student.close_lid(20s)
-  student.press(each(keep, take_refund))
+  student.press(each(ctrl('k'), ctrl('r')))
   Process.time_asleep += 20s
-  student.press(each("", confirm))
-  student.press(confirm)
+  student.press(each("", ctrl('y')))
+  student.press(ctrl('y'))
   expect student.is_offered("0:40", "9:00", "8:20")
 }
 
 test "a choice doesn't lead back to a question about closing the section" {
-  var student = a_minute_in("11\x18")
+  var student = a_minute_in("11" + ctrl('x'))
   student.close_lid(20s)
-  student.press(each(keep, take_refund) + confirm + confirm)
+  student.press(each(keep_questions, take_refund) + ctrl('y'))
   expect student.sees("Write 13 in binary.") and student.answer() == "11"
 }
 
 test "keeping leaves an earlier offer standing" {
   var student = a_minute_in("11")
   student.close_lid(20s)
-  student.press(take_refund + confirm + "\t4")
+  student.press(take_refund + "\t4")
   student.close_lid(20s)
   expect student.sees("Question 1.2 is locked as a draft") and not student.sees("Question 1.1")
-  student.press(keep + confirm + "7" + back + ask + confirm)
+  student.press(keep_questions + "7" + back + take_spare)
   expect student.sees("Write 22 in binary.") and counted().contains("> 47\n")
 }
 
@@ -252,7 +250,7 @@ test "a long notice scrolls, and both choices stay in sight" {
   for _ in 0..8 { student.close_lid(20s) }
   student.close_lid(17s)
   expect not student.sees("would be 0:17")
-  student.press("\x1b[6~".repeat(4))
+  student.press(page_down.repeat(4))
   expect student.sees("would be 0:17") and student.is_offered("2:57", "9:00", "6:03")
 }
 
@@ -286,8 +284,8 @@ test "a student gets the refund or the questions, and sees none until then" (mov
   var as_left = answers()
   for turn, move in moves {
     was_open = report_text().contains("A CHOICE IS OPEN")
-    if move is :keep | :ask_to_keep and was_open { student.press(keep) }
-    if move is :take_refund and was_open { student.press(take_refund) }
+    if move is :keep | :ask_to_keep and was_open { student.press(ctrl('k')) }
+    if move is :take_refund and was_open { student.press(ctrl('r')) }
     is_confirming = move is :confirm | :keep | :take_refund and student.sees("can't be undone")
     is_keeping = student.sees("If you keep") and not student.sees("If you take")
     match move {
@@ -295,7 +293,7 @@ test "a student gets the refund or the questions, and sees none until then" (mov
       :next => student.press("\t")
       :go_on => student.press(go_on)
       :ask_to_keep => {}
-      :confirm | :keep | :take_refund => student.press(confirm)
+      :confirm | :keep | :take_refund => student.press(ctrl('y'))
       :sleep => student.close_lid(19s)
       :kill => student = sit()
       :quit => {

@@ -1,22 +1,16 @@
 // The list of a section's questions, from the keys to the report.
 import clock { FakeClock }
 import unix { FakeProcess, Process }
+import ./keyboard {
+  back, backspace, ctrl, down, enter, escape, go_on, home, keep_questions, list, page_down, page_up,
+  paste, take_refund, take_spare, up,
+}
 import ./paper { Keep, Paper, Question, Section }
 import ./samples
 import ./sitting { Sitting }
 import ./storage
-import ./student {
-  Student, ask, back, begin, boot_id, close_section, confirm, counted, disk_with_boot_id, go_on,
-  list, reboot, report_text, sit,
-}
+import ./student { Student, begin, boot_id, counted, disk_with_boot_id, reboot, report_text, sit }
 import ./machine
-
-const up = "\x1b[A"
-const down = "\x1b[B"
-const page_up = "\x1b[5~"
-const page_down = "\x1b[6~"
-const enter = "\r"
-const escape = "\x1b"
 
 with Clock = FakeClock.new()
 with Fs, Disk, FileInfo, FileControl = disk_with_boot_id(), Process = FakeProcess.new()
@@ -108,16 +102,16 @@ test "other keys do nothing in the list, and the clock runs" {
   as_opened = student.shown
   for keys in [
     "abc",
-    "\x7f",
+    backspace,
     "\t",
-    "\x18",
-    confirm,
+    ctrl('x'),
+    ctrl('y'),
     back,
-    ask,
+    ctrl('n'),
     go_on,
-    "\x0c",
-    "\x1b[H",
-    "\x1b[200~x\x1b[201~",
+    ctrl('l'),
+    home,
+    paste("x"),
   ] {
     student.press(keys)
     expect student.shown == as_opened
@@ -174,7 +168,7 @@ test "the list tells of locks and offers, and shows a spare only once it's taken
   ]
 
   student.press(escape)
-  student.press(ask + confirm + list)
+  student.press(take_spare + list)
   expect student.listed() == [
     "1.1 2 points locked Write 13 in binary.",
     "> 1.2 3 points no answer Write 0x3C in decimal.",
@@ -207,7 +201,7 @@ test "so does any other interruption, even one that a key is the first to find" 
   Process.time_asleep += 20s
   student.press(each("", enter, list))
   expect student.sees("Your exam was interrupted") and not student.sees("Write")
-  student.press(if keep is :same_boot { each("\x0b", "\x12") + confirm } else { go_on })
+  student.press(if keep is :same_boot { each(keep_questions, take_refund) } else { go_on })
   expect student.sees("Question 2 of 2") and not student.sees("Write 13")
 }
 
@@ -309,7 +303,7 @@ test "a blank question that's locked has no answer, as the warning about closing
   expect student.sees("Saved, and locked after an interruption")
   student.press("\t" + list)
   expect student.listed() == ["1.1 1 point locked Riddle 1?", "> 1.2 1 point no answer Riddle 2?"]
-  student.press(list + "\x18")
+  student.press(list + ctrl('x'))
   expect student.sees("no answer: 1 of 2") and report_text().count("locked as it stood") == 2
 }
 

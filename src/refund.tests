@@ -1,9 +1,10 @@
 // The limits on refunds, from the keys to the report.
 import unix { FakeProcess, Process }
+import ./keyboard { close_section, go_on }
 import ./samples
 import ./sitting { Sitting }
 import ./storage
-import ./student { begin, close_section, disk_with_boot_id, go_on, report_text, sit }
+import ./student { begin, disk_with_boot_id, report_text, sit }
 
 with Fs, Disk, FileInfo, FileControl = disk_with_boot_id(), Process = FakeProcess.new()
 

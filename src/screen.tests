@@ -5,18 +5,15 @@ import unix
 import extra/term_ui as ui
 import extra/tui
 import server/scenarios {
-  HostProcess, becomes_true, main_host, move_clock, power_loss, read_file_bytes, remove_file,
-  run_command, set_disk_fault, start_command, wait, write_file,
+  HostProcess, becomes_true, move_clock, power_loss, read_file_bytes, remove_file, run_command,
+  set_disk_fault, start_command, wait, write_file,
 }
+import ./keyboard { back, close_section, ctrl, go_on, list, quit, take_spare }
 import ./main
 import ./samples { first_reading }
 import ./sitting { Sitting }
 
 const boot_id = "/proc/sys/kernel/random/boot_id"
-const go_on = "\x07"
-const close_section = "\x18\x19"
-const list = "\x0f"
-const quit = "\x11"
 
 fn with_sitting(keep: Str = "never", scene: fn()) {
   exam = samples.exam_json_with(keep).replace(`"breaks": "5m"`, `"breaks": "20s"`)
@@ -63,7 +60,7 @@ test "a student sits a whole exam" with scenarios {
     press(student, "1101", "Saving...")
     press(student, "", "Saved as a draft")
     press(student, "\t", "Write 0x2F")
-    press(student, "47\x1b[Z", "1101")
+    press(student, "47" + back, "1101")
     expect shown(student).contains("Saved") and not shown(student).contains("draft")
     press(student, close_section, "Numbers is closed")
     press(student, go_on, "Why can a power cut")
@@ -83,7 +80,7 @@ test "a student sits a whole exam" with scenarios {
 test "a stray key doesn't close a section, or end a break" with scenarios {
   with_sitting(() => {
     student = begin()
-    press(student, "\x18", "Questions with no answer: 2 of 2")
+    press(student, ctrl('x'), "Questions with no answer: 2 of 2")
     press(student, "y", "No answer yet")
     press(student, close_section + "still typing\r\t" + close_section, "0:19 left in the break")
     wait(19s)
@@ -95,14 +92,14 @@ test "a stray key doesn't close a section, or end a break" with scenarios {
 test "the question about closing outlasts Ctrl-Z, and keys typed while saves fail" with scenarios {
   with_sitting(() => {
     student = begin()
-    press(student, "\x18\x1a", "You can't come back to it.")
+    press(student, ctrl('x') + ctrl('z'), "You can't come back to it.")
     set_disk_fault(:full)
     press(student, "", "NOT SAVED")
-    student.type_text("x\x19")
+    student.type_text("x" + ctrl('y'))
     wait(100ms)
     set_disk_fault(:ok)
     press(student, "", "You can't come back to it.")
-    press(student, "\x19", "Numbers is closed")
+    press(student, ctrl('y'), "Numbers is closed")
   })
 }
 
@@ -115,7 +112,7 @@ test "a long title hides neither the countdown nor the warning about closing" wi
 
     student = begin()
     expect shown(student).contains("10:00 left")
-    press(student, "\x18", "You can't come back to it.")
+    press(student, ctrl('x'), "You can't come back to it.")
   })
 }
 
@@ -188,7 +185,7 @@ test "Ctrl-Q and Ctrl-C quit from the list" with scenarios {
   with_sitting(() => {
     student = begin()
     press(student, "1101" + list, "(not opened yet)")
-    student.type_text(each(quit, "\x03"))
+    student.type_text(each(quit, ctrl('c')))
     expect student.wait_for_exit(1s) == 0
     resumed = sit("The student quit")
     press(resumed, go_on, "Saved as a draft")
@@ -371,8 +368,8 @@ test "whatever fails, a spare that was shown has replaced its draft for good" wi
     move_clock(1m)
     write_file(boot_id, "second")
     student = sit("Your exam was interrupted")
-    press(student, go_on + "\x0e", "The draft will stop counting")
-    was_shown = simulate(() => appears(student, "\x19", "Write 22"))
+    press(student, go_on + ctrl('n'), "The draft will stop counting")
+    was_shown = simulate(() => appears(student, ctrl('y'), "Write 22"))
 
     power_loss()
     (counted, replaced) = report_text().cut_text("Replaced questions")
@@ -391,8 +388,8 @@ test "whatever fails, a choice that led to a question is settled for good" with 
     move_clock(1m)
     write_file(boot_id, "second")
     student = sit("Choose how to go on")
-    press(student, if is_keeping { "\x0b" } else { "\x12" }, "This can't be undone")
-    was_shown = simulate(() => appears(student, "\x19", "Write 13"))
+    press(student, if is_keeping { ctrl('k') } else { ctrl('r') }, "This can't be undone")
+    was_shown = simulate(() => appears(student, ctrl('y'), "Write 13"))
 
     power_loss()
     text = report_text()
@@ -459,7 +456,7 @@ test "a draft and its offer stand if the student quits before the spare can be s
     student = sit("Your exam was interrupted")
     press(student, go_on, "Press Ctrl-N")
     set_disk_fault(each(scenarios.DiskFault.full, :error))
-    student.type_text("\x0e\x19" + quit)
+    student.type_text(take_spare + quit)
     expect student.wait_for_exit(1s) == 1
 
     set_disk_fault(:ok)
@@ -484,11 +481,11 @@ fn check_late_spare(fault: scenarios.DiskFault, failing: FaultSeconds, save_time
     move_clock(1m)
     write_file(boot_id, "second")
     student = sit("Your exam was interrupted")
-    press(student, go_on + "\x0e", "The draft will stop counting")
+    press(student, go_on + ctrl('n'), "The draft will stop counting")
     while not shown(student).contains("0:08 left") { wait(100ms) }
 
     if failing > 0 { set_disk_fault(fault) } else { slow_down_saves(1s * save_time) }
-    student.type_text("\x19")
+    student.type_text(ctrl('y'))
     if failing > 0 {
       wait(1s * failing - 500ms)  // This ends between two tries.
       slow_down_saves(1s * save_time)

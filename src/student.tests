@@ -4,6 +4,7 @@ import system { FakeDisk }
 import tasks
 import unix { FakeProcess, Process }
 import extra/term_ui as ui
+import ./keyboard { go_on }
 import ./machine { Machine }
 import ./paper { Paper }
 import ./report
@@ -14,12 +15,6 @@ import ./sitting { Sitting }
 import ./storage
 
 pub const boot_id = "/proc/sys/kernel/random/boot_id"
-pub const go_on = "\x07"
-pub const close_section = "\x18\x19"
-pub const ask = "\x0e"
-pub const confirm = "\x19"
-pub const list = "\x0f"
-pub const back = "\x1b[Z"
 
 pub fn disk_with_boot_id() -> FakeDisk {
   var disk = FakeDisk.new()
