@@ -1,13 +1,11 @@
 // What becomes of a draft after an interruption, from the keys to the report.
 import unix { FakeProcess, Process }
 import ./keyboard { back, close_section, ctrl, go_on, paste, take_spare, up }
-import ./paper { Paper, Question, Section }
-import ./samples
-import ./sitting { Sitting }
-import ./storage
-import ./student { Student, begin, boot_id, counted, disk_with_boot_id, report_text, sit }
+import ./samples { boot_id, riddles }
+import ./student {
+  Student, at_instructions, begin, counted, disk_with_boot_id, report_text, saved_sitting, sit,
+}
 
-const offer = "Press Ctrl-N"
 const warning = "The draft will stop counting"
 
 with Fs, Disk, FileInfo, FileControl = disk_with_boot_id(), Process = FakeProcess.new()
@@ -53,13 +51,12 @@ fn offered_a_spare() -> Student {
 
   student.press(go_on)
   expect student.sees("Write 13 in binary.") and student.sees("11") and student.sees("it counts")
-  expect student.sees(offer) and not report_text().contains("bin-2")
+  expect student.sees_offer() and not report_text().contains("bin-2")
   student
 }
 
 test "the instructions explain the offer, and fit the screen" {
-  storage.create("desk", Sitting.new(samples.paper_for("bo")))
-  student = sit()
+  student = at_instructions(samples.paper_for("bo"))
   expect student.sees("If you take it with Ctrl-N") and student.sees("Press Ctrl-G to begin")
 }
 
@@ -87,7 +84,7 @@ test "an offer stands through moves, and ends with its section" {
   var student = offered_a_spare()
   student.press(ctrl('n') + "x" + "01")
   student.press("\t47" + back)
-  expect student.sees("Write 13 in binary.") and student.sees(offer)
+  expect student.sees("Write 13 in binary.") and student.sees_offer()
   student.press(close_section + take_spare)
   expect student.sees("Numbers is closed")
   expect counted().contains("binary.\n    > 11\n") and counted().contains("decimal.\n    > 47\n")
@@ -99,7 +96,7 @@ test "any other key cancels the question about giving a draft up" {
   student.press(ctrl('n'))
   student.press(each("y", "\r", "\t", ctrl('n'), go_on, ctrl('x'), ctrl('z'), up, paste("y")))
   student.press(ctrl('y'))
-  expect student.sees("Write 13 in binary.") and student.sees(offer)
+  expect student.sees("Write 13 in binary.") and student.sees_offer()
 }
 
 test "so does an interruption, even one that Ctrl-Y is the first to find" {
@@ -109,7 +106,7 @@ test "so does an interruption, even one that Ctrl-Y is the first to find" {
   student.press(each("", ctrl('y')))
   expect student.sees("Your exam was interrupted")
   student.press(go_on + ctrl('y'))
-  expect student.sees("Write 13 in binary.") and student.sees(offer)
+  expect student.sees("Write 13 in binary.") and student.sees_offer()
 }
 
 test "a failed save cancels the question about giving a draft up only if a key is typed" {
@@ -123,7 +120,7 @@ test "a failed save cancels the question about giving a draft up only if a key i
 
   Fs.free_bytes = 1_000_000
   student.wait(1s)
-  expect student.sees(if typed == "" { warning } else { offer })
+  expect if typed == "" { student.sees(warning) } else { student.sees_offer() }
 }
 
 test "an offer stands through restarts and interruptions, and so does taking it" {
@@ -131,7 +128,7 @@ test "an offer stands through restarts and interruptions, and so does taking it"
   var student = sit()
   student.close_lid(20s)
   student.press(go_on)
-  expect student.sees(offer) and report_text().contains("Refunded: 0:40 of")
+  expect student.sees_offer() and report_text().contains("Refunded: 0:40 of")
   student.press(take_spare)
   expect student.sees("Write 22 in binary.")
 
@@ -150,20 +147,11 @@ test "a blank question is replaced at once, and a finished answer gets no offer"
   expect student.sees("Write 0x3C in decimal.") and student.sees("No answer yet")
   student.press(back + take_spare)
   expect student.sees("Write 13 in binary.") and student.sees("Saved, and locked")
-  expect not student.sees(offer) and counted().contains("> 1101\n")
-}
-
-fn riddle(id: Str) -> Question {
-  Question { id, topic: "riddles", points: 1, text: "Riddle {id}" }
+  expect not student.sees_offer() and counted().contains("> 1101\n")
 }
 
 test "a spare that's set aside serves no other question" {
-  var student = begin(Paper {
-    ..samples.paper_for("bo"),
-    sections: [Section { title: "One", time: 600_000, questions: [riddle("A"), riddle("B")] }],
-    spares: [riddle("C")],
-  })
-
+  var student = begin(riddles(2, spares: 1))
   student.press("first")
   student.close_lid(20s)
   expect student.sees("Refunded 0:20")
@@ -171,7 +159,7 @@ test "a spare that's set aside serves no other question" {
   student.close_lid(20s)
   expect student.sees("Refunded 0:00, since there were too few spare questions")
   student.press(go_on + " try" + back + take_spare)
-  expect student.sees("Riddle C") and counted().contains("Riddle B\n    > second try\n")
+  expect student.sees("Riddle 101?") and counted().contains("Riddle 2?\n    > second try\n")
 }
 
 test "a spare isn't shown until giving up the draft has been saved" {
@@ -185,7 +173,7 @@ test "a spare isn't shown until giving up the draft has been saved" {
   Fs.free_bytes = 1_000_000
   student = sit()
   student.press(go_on)
-  expect student.sees(offer) and counted().contains("> 11\n")
+  expect student.sees_offer() and counted().contains("> 11\n")
 }
 
 test "a spare that's waiting to be saved ends with its runner" {
@@ -197,7 +185,7 @@ test "a spare that's waiting to be saved ends with its runner" {
   Fs.free_bytes = 1_000_000
   student = sit()
   student.press(go_on)
-  expect student.sees("Write 13 in binary.") and student.answer() == "11" and student.sees(offer)
+  expect student.sees("Write 13 in binary.") and student.answer() == "11" and student.sees_offer()
   expect counted().contains("> 11\n") and not report_text().contains("bin-2")
 }
 
@@ -252,7 +240,7 @@ test "what's shown as saved counts until it's given up, and is fixed by a refund
   var seen = Set.of(saved.keys()), fixed = Set.of(saved.keys()), given_up = Set<Text>()
   var on_page = Text("Write 13 in binary.")
   for turn, move in moves {
-    refunded = storage.load("desk").sitting.refunded()
+    refunded = saved_sitting().refunded()
     if move is :ask_and_confirm { student.press(ctrl('n')) }
     if move is :confirm | :ask_and_confirm and student.sees(warning) { given_up.add(on_page) }
     match move {
@@ -271,7 +259,7 @@ test "what's shown as saved counts until it's given up, and is fixed by a refund
     }
 
     student.wait(1s)
-    if storage.load("desk").sitting.refunded() > refunded { fixed.add_all(seen) }
+    if saved_sitting().refunded() > refunded { fixed.add_all(seen) }
     if questions.first_where(question => student.sees(question.text)) is some(question) {
       on_page = question.text
       seen.add(on_page)

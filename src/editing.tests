@@ -1,12 +1,11 @@
 // The keys that edit an answer.
 import unix { FakeProcess, Process }
 import ./keyboard { alt, back, backspace, ctrl, delete, enter, escape, home, list, undo }
-import ./storage
-import ./student { begin, disk_with_boot_id, report_text }
+import ./student { begin, disk_with_boot_id, report_text, saved_sitting }
 
 with Fs, Disk, FileInfo, FileControl = disk_with_boot_id(), Process = FakeProcess.new()
 
-fn saved_answer() -> Text { storage.load("desk").sitting.sheet.items[0].answer }
+fn saved_answer() -> Text { saved_sitting().sheet.items[0].answer }
 
 test "Ctrl-U and Ctrl-K do nothing in an answer" {
   var student = begin()

@@ -8,11 +8,9 @@ import ./keyboard {
 import ./millis { clock_text }
 import ./paper { Keep, Paper }
 import ./samples { paper_with }
-import ./sitting { Sitting }
-import ./storage
-import ./student { Student, begin, counted, disk_with_boot_id, reboot, report_text, sit }
-
-const offer = "Press Ctrl-N"
+import ./student {
+  Student, at_instructions, begin, counted, disk_with_boot_id, reboot, report_text, sit,
+}
 
 with Clock = FakeClock.new()
 with Fs, Disk, FileInfo, FileControl = disk_with_boot_id(), Process = FakeProcess.new()
@@ -63,7 +61,7 @@ test "taking the refund gives what an exam with no choice does" {
   var student = cut_off_essay(setting)
   expect student.sees("Ctrl-K") == (setting is :any_boot)
   student.press(if setting is :any_boot { take_refund } else { go_on })
-  expect student.sees("1:55 left") and student.sees("it counts") and student.sees(offer)
+  expect student.sees("1:55 left") and student.sees("it counts") and student.sees_offer()
   expect counted().contains("> The cache\n") and counted().contains("Refunded: 0:55 of")
 }
 
@@ -118,7 +116,7 @@ test "the refund is taken for a student who lets the time for keeping run out" {
   student.press(ctrl('y'))
   expect student.shown == notice and report_text().contains("was taken for the student")
   student.press(go_on)
-  expect student.sees("it counts") and student.sees(offer)
+  expect student.sees("it counts") and student.sees_offer()
 }
 
 test "there's no choice if keeping would leave no time" {
@@ -142,7 +140,7 @@ test "the refund is taken for a student whose clock is caught being set back" {
   student = reboot(10s, 10s)
   expect student.sees("The refund of 0:20 was taken for the student") and student.sees("8:50 left")
   student.press(keep_questions + go_on)
-  expect student.sees("it counts") and student.sees(offer)
+  expect student.sees("it counts") and student.sees_offer()
 }
 
 test "no question is shown until the choice has been saved" {
@@ -239,8 +237,7 @@ test "keeping leaves an earlier offer standing" {
 
 test "the instructions explain the choice where there is one, and fit the screen" {
   setting = each(Keep.all)
-  storage.create("desk", Sitting.new(paper_with(setting)))
-  student = sit()
+  student = at_instructions(paper_with(setting))
   expect student.sees("Ctrl-K keeps your questions") == (setting is not :not_allowed)
   expect student.sees("1. Numbers") and student.sees("Press Ctrl-G to begin")
 }

@@ -5,12 +5,13 @@ import ./keyboard {
   back, backspace, ctrl, down, enter, escape, go_on, home, keep_questions, list, page_down, page_up,
   paste, take_refund, take_spare, up,
 }
-import ./paper { Keep, Paper, Question, Section }
-import ./samples
-import ./sitting { Sitting }
-import ./storage
-import ./student { Student, begin, boot_id, counted, disk_with_boot_id, reboot, report_text, sit }
 import ./machine
+import ./paper { Keep }
+import ./samples { boot_id, riddles }
+import ./student {
+  Student, at_instructions, begin, counted, disk_with_boot_id, reboot, report_text, saved_sitting,
+  sit,
+}
 
 with Clock = FakeClock.new()
 with Fs, Disk, FileInfo, FileControl = disk_with_boot_id(), Process = FakeProcess.new()
@@ -34,20 +35,6 @@ fn at_the_list(keep: Keep = :not_allowed) -> Student {
   var student = begin(samples.paper_with(keep))
   student.press("1101\t4" + list)
   student
-}
-
-fn riddle(number: Int) -> Question {
-  Question { id: "q{number}", topic: "riddles", points: 1, text: "Riddle {number}?" }
-}
-
-// The spares are numbered from 101.
-fn riddles(count: Size, spares: Size = 0) -> Paper {
-  questions = List.filled_by(count, position => riddle(position + 1))
-  Paper {
-    ..samples.paper_for("bo"),
-    sections: [Section { title: "One", time: 600_000, questions }],
-    spares: List.filled_by(spares, position => riddle(position + 101)),
-  }
 }
 
 test "the list tells of what was just typed, and going back leaves a draft a draft" {
@@ -286,8 +273,7 @@ test "nor by a list that opens far down" {
 }
 
 test "the instructions don't warn about the list" {
-  storage.create("desk", Sitting.new(samples.paper_for("bo")))
-  student = sit()
+  student = at_instructions(samples.paper_for("bo"))
   expect student.sees("Press Ctrl-G to begin") and not student.sees("list")
 }
 
@@ -393,7 +379,7 @@ test "the list tells the truth, changes no answer and buys no time" (moves: Move
     }
 
     model.perform(move, "w{turn}.")
-    saved = storage.load("desk").sitting.sheet
+    saved = saved_sitting().sheet
     items = saved.section(0).map(index => copy saved.items[index])
     for position, item in items {
       expect item.is_seen() == model.lines[position].is_opened

@@ -1,5 +1,6 @@
 import system { FakeDisk }
 import unix { FakeProcess }
+import ./samples
 
 with Fs, Disk, FileInfo, FileControl = FakeDisk.new(), Process = FakeProcess.new()
 
@@ -7,7 +8,7 @@ const an_id = "3d1219c7c4c5404aaa1f6d2a48adfda4"
 const another_id = "b08dfa6083e7567a1921a715000001fb"
 
 fn identified(boot: Str, machine_id: Str?) -> Reading {
-  Fs.files["/proc/sys/kernel/random/boot_id"] = copy boot.bytes
+  Fs.files[samples.boot_id] = copy boot.bytes
   if machine_id is some(id) { Fs.files["/etc/machine-id"] = copy id.bytes }
   Machine.identify().read_clocks()
 }

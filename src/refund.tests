@@ -2,15 +2,12 @@
 import unix { FakeProcess, Process }
 import ./keyboard { close_section, go_on }
 import ./samples
-import ./sitting { Sitting }
-import ./storage
-import ./student { begin, disk_with_boot_id, report_text, sit }
+import ./student { at_instructions, begin, disk_with_boot_id, report_text }
 
 with Fs, Disk, FileInfo, FileControl = disk_with_boot_id(), Process = FakeProcess.new()
 
 test "an extension lengthens the times, and not the most that one outage is refunded" {
-  storage.create("desk", Sitting.new(samples.paper_for("ann")))
-  var student = sit()
+  var student = at_instructions(samples.paper_for("ann"))
   expect student.sees("1. Numbers: 15:00 2. Systems: 30:00 Breaks between sections: 10:00 in all")
   student.press(go_on + "1101\t")
   student.close_lid(6m)

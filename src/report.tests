@@ -1,16 +1,8 @@
 import ./gap { Reading }
-import ./paper { Keep }
-import ./samples { after_reboot, after_running, after_sleeping, first_reading }
+import ./samples { after_reboot, after_running, after_sleeping, begun, first_reading }
 import ./trial {
   Absence, Setup, Sighting, Step, Trial, choice_setups, choice_steps, runs_in_a_choice,
   telling_setups, telling_steps,
-}
-
-fn begun(keep: Keep = :not_allowed) -> Sitting {
-  var sitting = Sitting.new(samples.paper_with(keep))
-  sitting.catch_up(first_reading(), true)
-  sitting.proceed()
-  sitting
 }
 
 test "a report has the answers, and accounts for each interruption" {
@@ -98,9 +90,7 @@ test "a tab reaches the next multiple of 8 columns" {
 test "a question's tabs are expanded too, and its line that starts with > is left as it is" {
   var paper = samples.paper_for("bo")
   paper.sections[0].questions[0].text = "日本\tx\n> 1 + 1"
-  var sitting = Sitting.new(paper)
-  sitting.catch_up(first_reading(), true)
-  sitting.proceed()
+  var sitting = begun(paper)
   sitting.write("2")
   expect text(sitting).contains("(binary, 2 points)\n    日本    x\n    > 1 + 1\n    > 2\n\n")
 }
@@ -130,7 +120,7 @@ test "a report names the questions that stayed open over a reboot" {
 
 // Bo has a draft, and one choice is open about a sleep of 20 s and a power cut of 1:00.
 fn choosing() -> Sitting {
-  var sitting = begun(:any_boot)
+  var sitting = begun(samples.paper_with(:any_boot))
   sitting.write("11")
   awake = after_sleeping(first_reading(), 20s)
   sitting.catch_up(awake, false)

@@ -1,14 +1,8 @@
-import system { FakeDisk }
 import tasks
 import unix { FakeProcess, Process }
 import ./report
 import ./samples
-
-fn disk_with_boot_id() -> FakeDisk {
-  var disk = FakeDisk.new()
-  disk.files["/proc/sys/kernel/random/boot_id"] = copy "one\n".bytes
-  disk
-}
+import ./student { disk_with_boot_id, saved_sitting }
 
 with Fs, Disk, FileInfo, FileControl = disk_with_boot_id(), Process = FakeProcess.new()
 
@@ -36,10 +30,10 @@ test "a draft is saved with the next mark, and isn't called saved until then" {
   var runner = begun()
   runner.draft = "11"
   runner.work(500ms)
-  expect not runner.is_draft_saved() and storage.load("desk").sitting.sheet.items[0].answer == ""
+  expect not runner.is_draft_saved() and saved_sitting().sheet.items[0].answer == ""
 
   runner.work(1s)
-  on_disk = storage.load("desk").sitting
+  on_disk = saved_sitting()
   expect runner.is_draft_saved() and on_disk.sheet.items[0].answer == "11"
   expect 1000 <= on_disk.timer.used <= 1500 and on_disk.interruptions.is_empty()
 }
@@ -49,7 +43,7 @@ test "what's typed just before the section runs out is kept" {
   runner.work(599_500ms)
   runner.draft = "1101"
   runner.work(500ms)
-  on_disk = storage.load("desk").sitting
+  on_disk = saved_sitting()
   expect on_disk.timer.phase is :on_break and on_disk.sheet.items[0].answer == "1101"
 }
 
@@ -59,7 +53,7 @@ test "a closed lid is noticed before the next key, and the draft stays with its 
   Process.time_asleep += 1m
   runner.keep_time()
   runner.act(:proceed)
-  on_disk = storage.load("desk").sitting
+  on_disk = saved_sitting()
   expect on_disk.interruptions[0].gap.cause is :sleep and on_disk.refunded() == 60_000
   expect on_disk.sheet.items[0].answer == "11" and on_disk.current() == 0 and runner.draft == "11"
 }
@@ -68,7 +62,7 @@ test "a key that closes one section can't close the next" {
   var runner = begun()
   _ = tasks.sleep(16m)
   runner.act(:close_section)
-  expect storage.load("desk").sitting.timer.open_section() == 1
+  expect saved_sitting().timer.open_section() == 1
 }
 
 test "while the disk is full nothing is shown, and afterward the wait is in the account" {
@@ -80,7 +74,7 @@ test "while the disk is full nothing is shown, and afterward the wait is in the 
 
   Fs.free_bytes = 1_000_000
   runner.work(1s)
-  on_disk = storage.load("desk").sitting
+  on_disk = saved_sitting()
   expect runner.is_draft_saved() and on_disk.sheet.items[0].answer == "1101"
   expect on_disk.interruptions.map(each => each.gap.cause) == [:freeze]
     and on_disk.timer.used >= 30_000
@@ -128,7 +122,7 @@ test "the report has each answer that was called saved, and each interruption" (
       }
       :kill(seconds) => {
         _ = tasks.sleep(1s * seconds)
-        has_quit = storage.load("desk").sitting.mark?.has_quit == true
+        has_quit = saved_sitting().mark?.has_quit == true
         runner = resumed()
         causes.push(if has_quit { "student quit" } else { "was killed" })
       }
@@ -139,7 +133,7 @@ test "the report has each answer that was called saved, and each interruption" (
       called_saved[runner.sitting.sheet.items[index].question.text] = runner.draft
     }
 
-    on_disk = storage.load("desk").sitting
+    on_disk = saved_sitting()
     text = report.text(on_disk)
     for question, answer in called_saved { expect text.contains("{question}\n    > {answer}") }
 

@@ -1,7 +1,8 @@
-// The sample exam and the clock readings that tests share.
+// The exams, sittings and clock readings that tests share.
 import ./exam { Exam }
 import ./gap { Reading }
-import ./paper { Keep, Paper }
+import ./paper { Keep, Paper, Question, Section }
+import ./sitting { Sitting }
 
 const exam_bytes: [u8] = embed "../sample/exam.json"
 
@@ -22,6 +23,30 @@ pub fn paper_with(keep: Keep) -> Paper {
   paper.policy.keep = keep
   paper
 }
+
+// Returns a paper of one section. Its questions are numbered from 1, and its spares from 101.
+pub fn riddles(count: Size, spares: Size = 0) -> Paper {
+  questions = List.filled_by(count, position => riddle(position + 1))
+  Paper {
+    ..paper_for("bo"),
+    sections: [Section { title: "One", time: 600_000, questions }],
+    spares: List.filled_by(spares, position => riddle(position + 101)),
+  }
+}
+
+fn riddle(number: Int) -> Question {
+  Question { id: "q{number}", topic: "riddles", points: 1, text: "Riddle {number}?" }
+}
+
+// In the sample, Bo has 10 minutes for bin-1 and hex-1, 5 for a break and 20 for disk-1.
+pub fn begun(paper: Paper = paper_for("bo")) -> Sitting {
+  var sitting = Sitting.new(paper)
+  sitting.catch_up(first_reading(), true)
+  sitting.proceed()
+  sitting
+}
+
+pub const boot_id = "/proc/sys/kernel/random/boot_id"
 
 // A machine's clocks, which a test moves by hand.
 pub fn first_reading() -> Reading {

@@ -10,10 +10,7 @@ import server/scenarios {
 }
 import ./keyboard { back, close_section, ctrl, go_on, list, quit, take_spare }
 import ./main
-import ./samples { first_reading }
-import ./sitting { Sitting }
-
-const boot_id = "/proc/sys/kernel/random/boot_id"
+import ./samples { begun, boot_id }
 
 fn with_sitting(keep: Str = "never", scene: fn()) {
   exam = samples.exam_json_with(keep).replace(`"breaks": "5m"`, `"breaks": "20s"`)
@@ -548,9 +545,7 @@ test "no title hides the time left, or the warning about closing" (
   var paper = samples.paper_for("bo")
   paper.title = exam_title.repeat(repeats)
   paper.sections[0].title = section_title.repeat(repeats)
-  var sitting = Sitting.new(paper)
-  sitting.catch_up(first_reading(), true)
-  sitting.proceed()
+  sitting = begun(paper)
 
   var session = ui.Session.new((columns, 24))
   frame = session.render((edit provider) => with ui.View = edit provider {

@@ -1,15 +1,7 @@
-import ./samples { after_reboot, after_running, after_sleeping, first_reading }
+import ./samples { after_reboot, after_running, after_sleeping, begun, first_reading }
 import ./sheet { Status }
 import ./trial {
   Setup, Step, Trial, choice_setups, choice_steps, runs_in_a_choice, telling_setups, telling_steps,
-}
-
-// Bo has 10 minutes for bin-1 and hex-1, 5 for a break and 20 for disk-1.
-fn begun(paper: Paper = samples.paper_for("bo")) -> Sitting {
-  var sitting = Sitting.new(paper)
-  sitting.catch_up(first_reading(), true)
-  sitting.proceed()
-  sitting
 }
 
 fn Sitting.reading(self) -> Reading { @mark?.reading else panic("it has begun") }

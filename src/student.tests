@@ -9,12 +9,10 @@ import ./machine { Machine }
 import ./paper { Paper }
 import ./report
 import ./runner { Runner }
-import ./samples
+import ./samples { boot_id }
 import ./screen { Screen }
 import ./sitting { Sitting }
 import ./storage
-
-pub const boot_id = "/proc/sys/kernel/random/boot_id"
 
 pub fn disk_with_boot_id() -> FakeDisk {
   var disk = FakeDisk.new()
@@ -49,9 +47,13 @@ pub fn reboot(time: Duration, uptime: Duration) -> Student {
   sit()
 }
 
-pub fn begin(paper: Paper = samples.paper_for("bo")) -> Student {
+pub fn at_instructions(paper: Paper) -> Student {
   storage.create("desk", Sitting.new(paper))
-  var student = sit()
+  sit()
+}
+
+pub fn begin(paper: Paper = samples.paper_for("bo")) -> Student {
+  var student = at_instructions(paper)
   student.press(go_on)
   student
 }
@@ -69,6 +71,8 @@ pub fn Student.resize(edit self, columns: Int, rows: Int) {
 
 // A sentence may be wrapped anywhere.
 pub fn Student.sees(self, text: Str) -> Bool { @shown.words().list().join(" ").contains(text) }
+
+pub fn Student.sees_offer(self) -> Bool { @sees("Press Ctrl-N") }
 
 // Returns what's in the box on a question's page, unless that's blank.
 pub fn Student.answer(self) -> Text? {
@@ -91,7 +95,9 @@ pub fn Student.close_lid(edit self, time: Duration) {
   @press("")
 }
 
-pub fn report_text() -> Text { report.text(storage.load("desk").sitting) }
+pub fn saved_sitting() -> Sitting { storage.load("desk").sitting }
+
+pub fn report_text() -> Text { report.text(saved_sitting()) }
 
 // The part of the report that's marked.
 pub fn counted() -> Text { report_text().cut_text("Replaced questions").0 }
