@@ -1,8 +1,8 @@
 import ./gap { Reading }
 import ./samples { after_reboot, after_running, after_sleeping, begun, first_reading }
 import ./trial {
-  Absence, Setup, Sighting, Step, Trial, choice_setups, choice_steps, runs_in_a_choice,
-  telling_setups, telling_steps,
+  Absence, Setup, Sighting, Step, Trial, choice_setups, choice_steps, runs_after_an_offer,
+  runs_in_a_choice, short_runs, telling_setups, telling_steps,
 }
 
 test "a report has the answers, and accounts for each interruption" {
@@ -374,21 +374,13 @@ test "a report holds every answer and every interruption" (setup: Setup, steps: 
 }
 
 test "a report holds all that happened in any short run of steps" {
-  steps = telling_steps()
-  (setup, first) = (each(telling_setups()), each(steps))
-  for second in steps {
-    for third in steps { check_report(setup, [first, second, third]) }
-  }
+  setup = each(telling_setups())
+  for run in short_runs(each(telling_steps())) { check_report(setup, run) }
 }
 
 test "a report holds all that happened after a spare was offered" {
-  steps = telling_steps()
-  (setup, first) = (each(telling_setups()), each(steps))
-  for second in steps {
-    for third in steps {
-      check_report(setup, [:type_more("x"), :close_lid(30), first, second, third])
-    }
-  }
+  setup = each(telling_setups())
+  for run in runs_after_an_offer(each(telling_steps())) { check_report(setup, run) }
 }
 
 test "a report holds all that happened in a choice" {

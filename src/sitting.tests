@@ -1,7 +1,8 @@
 import ./samples { after_reboot, after_running, after_sleeping, begun, first_reading }
 import ./sheet { Status }
 import ./trial {
-  Setup, Step, Trial, choice_setups, choice_steps, runs_in_a_choice, telling_setups, telling_steps,
+  Setup, Step, Trial, choice_setups, choice_steps, runs_after_an_offer, runs_in_a_choice,
+  short_runs, telling_setups, telling_steps,
 }
 
 fn Sitting.reading(self) -> Reading { @mark?.reading else panic("it has begun") }
@@ -334,21 +335,13 @@ test "no student gets more time with a question than its section has" (
 }
 
 test "no short run of steps buys thinking time" {
-  steps = telling_steps()
-  (setup, first) = (each(telling_setups()), each(steps))
-  for second in steps {
-    for third in steps { check_thinking_time(setup, [first, second, third]) }
-  }
+  setup = each(telling_setups())
+  for run in short_runs(each(telling_steps())) { check_thinking_time(setup, run) }
 }
 
 test "no short run of steps after an offer buys thinking time" {
-  steps = telling_steps()
-  (setup, first) = (each(telling_setups()), each(steps))
-  for second in steps {
-    for third in steps {
-      check_thinking_time(setup, [:type_more("x"), :close_lid(30), first, second, third])
-    }
-  }
+  setup = each(telling_setups())
+  for run in runs_after_an_offer(each(telling_steps())) { check_thinking_time(setup, run) }
 }
 
 test "no short run of steps in a choice buys thinking time" {

@@ -75,16 +75,27 @@ pub fn telling_setups() -> List<Setup> {
   ]
 }
 
-// Returns every run of three steps that begins with this one, after a sleep has opened a choice.
-pub fn runs_in_a_choice(first: Step) -> List<List<Step>> {
+// Returns each way to follow the start with two of the steps.
+fn runs_from(start: List<Step>, steps: [Step]) -> List<List<Step>> {
   var runs = List<List<Step>>()
-  for second in choice_steps() {
-    for third in choice_steps() {
-      runs.push([:type_more("x"), :close_lid(30), first, second, third])
-    }
+  for second in steps {
+    for third in steps { runs.push(start + [second, third]) }
   }
 
   runs
+}
+
+// Returns every run of three steps that begins with this one.
+pub fn short_runs(first: Step) -> List<List<Step>> { runs_from([first], telling_steps()) }
+
+// The same, after a sleep has interrupted a draft.
+pub fn runs_after_an_offer(first: Step) -> List<List<Step>> {
+  runs_from([:type_more("x"), :close_lid(30), first], telling_steps())
+}
+
+// The same, for a setup in which that sleep opens a choice.
+pub fn runs_in_a_choice(first: Step) -> List<List<Step>> {
+  runs_from([:type_more("x"), :close_lid(30), first], choice_steps())
 }
 
 pub fn choice_steps() -> List<Step> { telling_steps() + [Step.take_refund, :keep_questions] }
