@@ -19,10 +19,28 @@ fn with_sitting(keep: Str = "never", scene: fn()) {
     autostart: false,
     files: [("exam.json", exam), (boot_id, "first")],
     () => {
-      expect run_command("issue exam.json bo desk").exit_code == 0
+      issue_to("bo")
       scene()
     },
   )
+}
+
+fn issue_to(student: Str) {
+  expect run_command("issue exam.json {student} desk").exit_code == 0
+}
+
+fn issue_instead(exam: Str) {
+  write_file("exam.json", exam)
+  remove_file("desk/sitting")
+  issue_to("bo")
+}
+
+// The power fails, and a new boot begins. The simulated uptime doesn't start again, so only the
+// date is moved on.
+fn power_cut(time: Duration) {
+  power_loss()
+  move_clock(time)
+  write_file(boot_id, "second")
 }
 
 fn shown(student: HostProcess) -> Text {
@@ -103,9 +121,7 @@ test "the question about closing outlasts Ctrl-Z, and keys typed while saves fai
 test "a long title hides neither the countdown nor the warning about closing" with scenarios {
   with_sitting(() => {
     title = "Part A: processes, threads, scheduling and synchronization (answer all)"
-    write_file("exam.json", samples.exam_json().replace("Numbers", title))
-    remove_file("desk/sitting")
-    expect run_command("issue exam.json bo desk").exit_code == 0
+    issue_instead(samples.exam_json().replace("Numbers", title))
 
     student = begin()
     expect shown(student).contains("10:00 left")
@@ -118,11 +134,7 @@ test "after a power cut the time is refunded and the answers are locked" with sc
     student = begin()
     press(student, "1101\t", "Write 0x2F")
     press(student, "4", "Saved")
-    power_loss()
-
-    // The simulated uptime doesn't start again at a reboot, so only the date is moved on.
-    move_clock(2m)
-    write_file(boot_id, "second")
+    power_cut(2m)
 
     resumed = sit("Question 1.2 (hex-1) was locked as a draft")
     expect shown(resumed).contains("Refunded 1:55") and not shown(resumed).contains("Write")
@@ -223,7 +235,7 @@ test "a runner that was left open leaves a later sitting alone" with scenarios {
   with_sitting(() => {
     forgotten = sit("Press Ctrl-G to begin")
     io.remove_tree("desk")
-    expect run_command("issue exam.json bo desk").exit_code == 0
+    issue_to("bo")
 
     student = begin()
     press(student, "1101\t47" + close_section + go_on + "no sync" + close_section, "exam is over")
@@ -255,7 +267,7 @@ test "an exam under way is hidden when its folder is issued to another student" 
     student = begin()
     press(student, "11", "Saved as a draft")
     io.rename("desk", "moved")
-    expect run_command("issue exam.json ann desk").exit_code == 0
+    issue_to("ann")
     issued = report_text()
     expect issued.contains("Student: ann\nNOT STARTED")
 
@@ -281,7 +293,7 @@ test "a folder that's issued in the middle of a save is left alone" with scenari
       },
       _ => {
         io.rename("desk", "moved")
-        expect run_command("issue exam.json ann desk").exit_code == 0
+        issue_to("ann")
         report_text()
       },
     )
@@ -326,8 +338,7 @@ test "whatever fails, nothing that the screen has shown is taken back" with scen
       (is_saved, is_seen, appears(student, close_section, "Numbers is closed"))
     })
 
-    power_loss()
-    write_file(boot_id, "second")
+    power_cut(0s)
     _ = sit("Your exam was interrupted")
 
     text = report_text()
@@ -348,8 +359,7 @@ test "whatever fails, what the list has shown was saved" with scenarios {
     student.type_text("1101")
     was_listed = simulate(() => appears(student, list, "(not opened yet)"))
 
-    power_loss()
-    write_file(boot_id, "second")
+    power_cut(0s)
     _ = sit("Your exam was interrupted")
     text = report_text()
     expect text.contains("1.2 (never shown)")
@@ -357,15 +367,19 @@ test "whatever fails, what the list has shown was saved" with scenarios {
   })
 }
 
+// Bo's draft was locked after a power cut, and he has asked for its spare.
+fn about_to_give_up(draft: Str) -> HostProcess {
+  press(begin(), draft, "Saved as a draft")
+  power_cut(1m)
+  student = sit("Your exam was interrupted")
+  press(student, go_on + ctrl('n'), "The draft will stop counting")
+  student
+}
+
 test "whatever fails, a spare that was shown has replaced its draft for good" with scenarios {
   set_time_limit(120s)
   with_sitting(() => {
-    press(begin(), "1101", "Saved as a draft")
-    power_loss()
-    move_clock(1m)
-    write_file(boot_id, "second")
-    student = sit("Your exam was interrupted")
-    press(student, go_on + ctrl('n'), "The draft will stop counting")
+    student = about_to_give_up("1101")
     was_shown = simulate(() => appears(student, ctrl('y'), "Write 22"))
 
     power_loss()
@@ -381,9 +395,7 @@ test "whatever fails, a choice that led to a question is settled for good" with 
   is_keeping = each(true, false)
   with_sitting("any_boot", () => {
     press(begin(), "1101", "Saved as a draft")
-    power_loss()
-    move_clock(1m)
-    write_file(boot_id, "second")
+    power_cut(1m)
     student = sit("Choose how to go on")
     press(student, if is_keeping { ctrl('k') } else { ctrl('r') }, "This can't be undone")
     was_shown = simulate(() => appears(student, ctrl('y'), "Write 13"))
@@ -447,9 +459,7 @@ test "a draft and its offer stand if the student quits before the spare can be s
     with scenarios {
   with_sitting(() => {
     press(begin(), "11", "Saved as a draft")
-    power_loss()
-    move_clock(20s)
-    write_file(boot_id, "second")
+    power_cut(20s)
     student = sit("Your exam was interrupted")
     press(student, go_on, "Press Ctrl-N")
     set_disk_fault(each(scenarios.DiskFault.full, :error))
@@ -470,15 +480,8 @@ type SaveSeconds = Int where 0 <= it <= 4
 // Bo takes his spare with 0:08 left. Saves fail for a time, and are then slow.
 fn check_late_spare(fault: scenarios.DiskFault, failing: FaultSeconds, save_time: SaveSeconds) {
   with_sitting(() => {
-    write_file("exam.json", samples.exam_json().replace(`"time": "10m"`, `"time": "20s"`))
-    remove_file("desk/sitting")
-    expect run_command("issue exam.json bo desk").exit_code == 0
-    press(begin(), "11", "Saved as a draft")
-    power_loss()
-    move_clock(1m)
-    write_file(boot_id, "second")
-    student = sit("Your exam was interrupted")
-    press(student, go_on + ctrl('n'), "The draft will stop counting")
+    issue_instead(samples.exam_json().replace(`"time": "10m"`, `"time": "20s"`))
+    student = about_to_give_up("11")
     while not shown(student).contains("0:08 left") { wait(100ms) }
 
     if failing > 0 { set_disk_fault(fault) } else { slow_down_saves(1s * save_time) }
