@@ -220,9 +220,15 @@ fn Runner.take_spare(edit self) {
 }
 
 // Changes whenever time alone has changed what the student is looking at.
-fn stage(sitting: Sitting) -> (Size, Size?, Size, Size) {
-  timer = sitting.timer
-  (timer.closed.size, timer.open_section(), sitting.interruptions.size, sitting.unsettled.size)
+pub data Stage { section: Size, is_open: Bool, settled: Size, unsettled: Size }
+
+pub fn stage(sitting: Sitting) -> Stage {
+  Stage {
+    section: sitting.timer.closed.size,
+    is_open: sitting.timer.phase is :in_section,
+    settled: sitting.interruptions.size,
+    unsettled: sitting.unsettled.size,
+  }
 }
 
 // Whether the sitting's section would still be open if the time were marked now.

@@ -5,7 +5,7 @@ import ./listing
 import ./millis { Millis, clock_text }
 import ./paper { Keep }
 import ./report
-import ./runner { Runner, Trouble }
+import ./runner { Action, Runner, Stage, Trouble, stage }
 import ./sheet { Item, Status }
 import ./sitting { Interruption, Sitting }
 
@@ -18,15 +18,21 @@ const alert = Style { color: :red, bold: true }
 
 pub data Screen {
   runner: Runner,
-  acknowledged: Size,          // how many of the interruptions the student has been told of
-  closing: Size? = none,       // the section that they've been asked about closing
-  is_giving_up: Bool = false,  // whether their last key asked to give up a draft for its spare
-  request: Request? = none,    // what their last key asked for, in an open choice
-  selected: Size? = none,      // a position in the section, while the list is open
+  acknowledged: Size,        // how many of the interruptions the student has been told of
+  request: Request? = none,  // what's waiting for Ctrl-Y
+  selected: Size? = none,    // a position in the section, while the list is open
 }
 
-// A request lapses when another interruption joins the choice.
-pub data Request { is_keeping: Bool, interruptions: Size }
+// The steps that have to be confirmed, since they can't be undone.
+pub table FinalStep | action: Action {
+  close_section     | :close_section
+  take_spare        | :take_spare
+  take_refund       | :take_refund
+  keep_questions    | :keep_questions
+}
+
+// A request lapses with the stage that it was made in, as at an interruption or a section's end.
+pub data Request { step: FinalStep, made_in: Stage }
 
 type Page =
   | trouble  // the sitting can't be saved
@@ -34,25 +40,20 @@ type Page =
   | question(index: Size)
   | list(index: Size, selected: Size)  // in place of the question at that index
   | choice
-  | confirm_choice(is_keeping: Bool)
-  | confirm_close
-  | confirm_spare
+  | confirm(FinalStep)
   | finished
 
 fn Screen.page(self) -> Page {
   sitting = @runner.saved() else return :trouble
   if sitting.timer.phase is :finished { return :finished }
-  if sitting.has_choice() {
-    request = @request else return :choice
-    if request.interruptions != sitting.unsettled.size { return :choice }
-    return :confirm_choice(request.is_keeping)
+  if @request is some(request) and request.made_in == stage(sitting) {
+    return :confirm(request.step)
   }
 
+  if sitting.has_choice() { return :choice }
   index = sitting.current() else return :cover
   if not news(sitting, @acknowledged).is_empty() { return :cover }
-  if @is_giving_up { return :confirm_spare }
-  if @selected is some(selected) { return :list(index, selected) }
-  if @closing == sitting.timer.open_section() { :confirm_close } else { :question(index) }
+  if @selected is some(selected) { :list(index, selected) } else { :question(index) }
 }
 
 // Returns the settled interruptions that the student hasn't been told of. One who made a choice was
@@ -76,10 +77,12 @@ pub fn Screen.show(edit self) {
       :question(index) => show_question(sitting, index)
       :list(_, selected) => @selected = show_list(sitting, selected)
       :choice => show_choice(sitting, @acknowledged, @time_left_in_choice())
-      :confirm_choice(is_keeping) =>
-        show_choice_warning(sitting, is_keeping, @time_left_in_choice())
-      :confirm_close => show_confirmation(sitting)
-      :confirm_spare => show_spare_warning()
+      :confirm(:close_section) => show_closing_warning(sitting)
+      :confirm(:take_spare) => show_spare_warning()
+      :confirm(:take_refund) =>
+        show_choice_warning(sitting, @time_left_in_choice(), is_keeping: false)
+      :confirm(:keep_questions) =>
+        show_choice_warning(sitting, @time_left_in_choice(), is_keeping: true)
       :cover | :finished => show_cover(sitting, @acknowledged)
       :trouble => panic("the sitting is saved")
     }
@@ -92,14 +95,14 @@ pub fn Screen.show(edit self) {
 }
 
 table help(page: Page) -> Str {
-  :question(_)          => "Tab/Shift-Tab move  PgUp/PgDn scroll  Ctrl-O list  Ctrl-X close  Ctrl-Q quit"
-  :list(_, _)           => "Up/Down select  PgUp/PgDn page  Enter go to it  Esc/Ctrl-O back  Ctrl-Q quit"
-  :cover                => "Ctrl-G go on  Ctrl-Q quit"
-  :choice               => "Ctrl-R take the refund  Ctrl-K keep the questions  PgUp/PgDn scroll  Ctrl-Q quit"
-  :confirm_choice(_)    => "Ctrl-Y confirm  Any other key: go back"
-  :confirm_close        => "Ctrl-Y close it  Any other key: go back"
-  :confirm_spare        => "Ctrl-Y take the new question  Any other key: go back"
-  :finished or :trouble => "Ctrl-Q quit"
+  :question(_)             => "Tab/Shift-Tab move  PgUp/PgDn scroll  Ctrl-O list  Ctrl-X close  Ctrl-Q quit"
+  :list(_, _)              => "Up/Down select  PgUp/PgDn page  Enter go to it  Esc/Ctrl-O back  Ctrl-Q quit"
+  :cover                   => "Ctrl-G go on  Ctrl-Q quit"
+  :choice                  => "Ctrl-R take the refund  Ctrl-K keep the questions  PgUp/PgDn scroll  Ctrl-Q quit"
+  :confirm(:close_section) => "Ctrl-Y close it  Any other key: go back"
+  :confirm(:take_spare)    => "Ctrl-Y take the new question  Any other key: go back"
+  :confirm(_)              => "Ctrl-Y confirm  Any other key: go back"
+  :finished or :trouble    => "Ctrl-Q quit"
 }
 
 // Returns false for a key that's part of an answer, or that moves through the list. Steps that
@@ -107,23 +110,21 @@ table help(page: Page) -> Str {
 // can't trigger them.
 fn Screen.handle(edit self, event: Event) -> Bool {
   page = @page()
+  if @request is some(request) and ends_request(request.step, page, event) { @request = none }
 
-  // An interruption cancels this too, since it takes a key to leave its notice.
-  @is_giving_up = false
-  @request = none
   match (page, event) {
     (_, :key(:char('q' | 'c'), :ctrl)) => ui.quit()
     (_, :key(:char('z'), :ctrl)) => {}  // Suspending would only cost the student time.
     (:cover, :key(:char('g'), :ctrl)) => {
       if @runner.saved() is some(sitting) { @acknowledged = sitting.interruptions.size }
-      (@closing, @selected) = (none, none)
+      @selected = none
       @runner.act(:proceed)
     }
     (:question(_), :key(:tab, :plain)) => @runner.act(:move_by(1))
     (:question(_), :key(:tab, :shift)) => @runner.act(:move_by(-1))
     (:question(_), :key(:char('u' | 'k'), :ctrl)) => {}  // The field would delete a paragraph.
     (:question(_), :key(:char('x'), :ctrl)) => {
-      @closing = @runner.saved()?.timer.open_section()
+      @ask(:close_section)
       @runner.act(:mark)
     }
     (:question(index), :key(:char('o'), :ctrl)) => {
@@ -140,31 +141,34 @@ fn Screen.handle(edit self, event: Event) -> Bool {
     (:list(_, _), :key(:char('l'), :ctrl)) => return false  // This only redraws the screen.
     (:list(_, _), _) => {}
     (:question(index), :key(:char('n'), :ctrl)) if @status(index) is :offered(_) =>
-      @is_giving_up = true
-    (:confirm_spare, :key(:char('y'), :ctrl)) => @runner.act(:take_spare)
-    (:confirm_spare, _) => {}
-    (:choice, :key(:char('r'), :ctrl)) => @ask(is_keeping: false)
-    (:choice, :key(:char('k'), :ctrl)) => @ask(is_keeping: true)
-    (:confirm_choice(is_keeping), :key(:char('y'), :ctrl)) => {
-      (@closing, @selected) = (none, none)
-      @runner.act(if is_keeping { :keep_questions } else { :take_refund })
+      @ask(:take_spare)
+    (:choice, :key(:char('r'), :ctrl)) => @ask(:take_refund)
+    (:choice, :key(:char('k'), :ctrl)) => @ask(:keep_questions)
+    (:confirm(step), :key(:char('y'), :ctrl)) => {
+      @selected = none  // A choice may have interrupted the list.
+      @runner.act(step.action)
     }
-    (:confirm_choice(_), _) => {}
-    (:confirm_close, :key(:char('y'), :ctrl)) => @runner.act(:close_section)
-    (:confirm_close, _) => @closing = none
+    (:confirm(_), _) => {}
     else => return false
   }
 
   true
 }
 
-fn Screen.position(self, index: Size) -> Size {
-  @runner.saved()?.sheet.items[index].place?.position else panic("a question's page is saved")
+fn Screen.ask(edit self, step: FinalStep) {
+  sitting = @runner.saved() else panic("a page that offers a step is saved")
+  @request = Request { step, made_in: stage(sitting) }
 }
 
-fn Screen.ask(edit self, is_keeping: Bool) {
-  sitting = @runner.saved() else panic("a choice's page is saved")
-  @request = Request { is_keeping, interruptions: sitting.unsettled.size }
+// The next key ends a request, but one to close a section waits for a key that's for its own page.
+table ends_request(step: FinalStep, page: Page, event: Event) -> Bool {
+  :close_section | :trouble | _                                   => false
+  :close_section | _        | :key(:char('q' | 'c' | 'z'), :ctrl) => false
+  _              | _        | _                                   => true
+}
+
+fn Screen.position(self, index: Size) -> Size {
+  @runner.saved()?.sheet.items[index].place?.position else panic("a question's page is saved")
 }
 
 fn Screen.time_left_in_choice(self) -> Millis {
@@ -237,7 +241,7 @@ fn show_choice(sitting: Sitting, acknowledged: Size, time_left: Millis) {
   })
 }
 
-fn show_choice_warning(sitting: Sitting, is_keeping: Bool, time_left: Millis) {
+fn show_choice_warning(sitting: Sitting, time_left: Millis, is_keeping: Bool) {
   ui.text(choice_text(sitting, is_keeping, time_left), style: alert)
   ui.text("This can't be undone. Press Ctrl-Y to confirm it.", style: alert)
   ui.label("")
@@ -401,7 +405,7 @@ fn Screen.hide_question(edit self, index: Size) {
   ui.autofocus(list_name)
 }
 
-fn show_confirmation(sitting: Sitting) {
+fn show_closing_warning(sitting: Sitting) {
   indexes = sitting.sheet.section(sitting.timer.closed.size)
   blank = indexes.count(index => sitting.sheet.items[index].answer.is_blank())
   ui.label("Close {section_name(sitting)}?", style: alert)

@@ -553,7 +553,7 @@ test "no title hides the time left, or the warning about closing" (
   var session = ui.Session.new((columns, 24))
   frame = session.render((edit provider) => with ui.View = edit provider {
     show_header(sitting, 3_845_000)
-    show_confirmation(sitting)
+    show_closing_warning(sitting)
   })
 
   expect frame.text().contains("1:04:05 left")
