@@ -2,8 +2,8 @@
 import extra/term_ui as ui
 import extra/tui { Event, Style }
 import ./listing
-import ./millis { Millis, clock_text }
-import ./paper { Keep }
+import ./millis { Millis }
+import ./notices { choice_text, consequences, countdown, cover_text, section_name }
 import ./report
 import ./runner { Action, Runner, Stage, Trouble, stage }
 import ./sheet { Item, Status }
@@ -175,9 +175,6 @@ fn Screen.time_left_in_choice(self) -> Millis {
   @runner.time_left() else panic("a choice's section is open")
 }
 
-// A countdown shows 0:00 only when the time is up.
-fn countdown(left: Millis) -> Text { clock_text(left.round_up(1000)) }
-
 fn show_header(sitting: Sitting, time_left: Size?) {
   ui.row(gap: 2, () => {
     ui.label("{sitting.title} ({sitting.student})", style: bold, width: :fill)
@@ -191,12 +188,6 @@ fn show_header(sitting: Sitting, time_left: Size?) {
   })
 
   ui.separator()
-}
-
-// Names the section that's open, or the one that comes next.
-fn section_name(sitting: Sitting) -> Text {
-  section = sitting.timer.closed.size
-  "{sitting.section_titles[section]} ({section + 1} of {sitting.section_titles.size})"
 }
 
 fn show_trouble(trouble: Trouble) {
@@ -247,90 +238,6 @@ fn show_choice_warning(sitting: Sitting, time_left: Millis, is_keeping: Bool) {
   ui.label("")
   ui.text(consequences(sitting, is_keeping))
   ui.spacer()
-}
-
-// The time left is the section's, which the refund hasn't been charged to.
-fn choice_text(sitting: Sitting, is_keeping: Bool, time_left: Millis) -> Text {
-  refund = sitting.at_stake()
-  if is_keeping {
-    "Keep your questions, which leaves {countdown(max(time_left - refund, 0))}."
-  } else {
-    "Take the refund of {clock_text(refund)}, which leaves {countdown(time_left)}."
-  }
-}
-
-fn consequences(sitting: Sitting, is_keeping: Bool) -> Text {
-  if is_keeping {
-    return "If you keep your questions, they stay as you left them, and the refund is gone."
-  }
-
-  var text = "If you take the refund:"
-  for index in sitting.sheet.section(sitting.timer.closed.size) {
-    item = sitting.sheet.items[index]
-    if item.is_editable() { text.add("\n  Question {report.number(item)} {fate(item)}.") }
-  }
-
-  text
-}
-
-// There's a choice only when the spares are enough.
-fn fate(item: Item) -> Text {
-  if item.status is :answered { return "is locked, and its answer counts" }
-  if item.answer.is_blank() { return "is replaced by a new question" }
-  "is locked as a draft, which counts. You're offered a spare"
-}
-
-fn cover_text(sitting: Sitting) -> Text {
-  timer = sitting.timer
-  match timer.phase {
-    :not_started => instructions(sitting)
-    :in_section => "The clock is running for {section_name(sitting)}. Press Ctrl-G to go on."
-    :on_break =>
-      "{sitting.section_titles[timer.closed.size - 1]} is closed, and its answers are saved.\n"
-        + "{section_name(sitting)} begins when the break runs out, or when you press Ctrl-G."
-    :finished =>
-      "The exam is over, and your answers are saved. Send this folder to your instructor."
-  }
-}
-
-fn instructions(sitting: Sitting) -> Text {
-  var text = ""
-  for section, title in sitting.section_titles {
-    text.add("{section + 1}. {title}: {clock_text(sitting.timer.limits[section])}\n")
-  }
-
-  text + """
-    Breaks between sections: {clock_text(sitting.timer.break_limit)} in all
-
-    Once you begin, the clock doesn't stop, even if you quit.
-    Answers are saved as you type. Press Tab when you've finished one.
-
-    Up to {clock_text(sitting.policy.allowance)} can be refunded for outages.
-    After a refund or a reboot, your answers are locked, and they count. Questions
-    that you've seen and left blank are replaced. For a draft, you're offered a new
-    question, unseen, until the section closes. If you take it with Ctrl-N, the
-    draft stops counting. If there are too few spare questions for all that,
-    nothing is refunded.
-    {choice_instructions(sitting.policy.keep)}
-    Press Ctrl-G to begin.
-    """
-}
-
-fn choice_instructions(keep: Keep) -> Text {
-  exception = match keep {
-    :not_allowed => return ""
-    :same_boot => "the computer was restarted"
-    :any_boot => "the clock was set back"
-  }
-
-  """
-
-    Before questions are locked or replaced, you choose, with the clock running.
-    Ctrl-R takes the refund. Ctrl-K keeps your questions, and charges the whole
-    outage. You can't keep them if that would leave you no time, or if
-    {exception}.
-
-    """
 }
 
 fn show_question(sitting: Sitting, index: Size) {
