@@ -48,13 +48,13 @@ spec fn Sitting.may_keep(self, missed: Gap) -> Bool {
 
   is_allowed
     and @timer.phase is :in_section
-    and @timer.used + @at_stake() + missed.length < @timer.limits[@timer.closed.size]
+    and @timer.used + @at_stake() + missed.length < @timer.limits[@timer.current_section()]
 }
 
 // Whether a choice is open after the gap. It opens if a question would be locked or replaced.
 spec fn Sitting.leaves_choice(self, missed: Gap) -> Bool {
   would_lose_questions = @has_seen_question_in_play()
-    and has_enough_spares(@sheet.items, @timer.closed.size)
+    and has_enough_spares(@sheet.items, @timer.current_section())
     and (missed.evidence is :by_date
       or refund.allowed(@policy, missed, @policy.allowance - @refunded()).time > 0)
   @may_keep(missed) and (@has_choice() or would_lose_questions)
@@ -79,7 +79,8 @@ pub fn Sitting.keep_questions(edit self) {
 
   // Nothing changes but the time and the account, and the section is still open.
   claim self == Sitting { ..old self, timer: @timer, interruptions: @interruptions, unsettled: [] }
-  claim @timer.closed.size == old @timer.closed.size and @timer.phase == old @timer.phase
+  claim @timer.current_section() == (old @timer).current_section()
+    and @timer.phase == old @timer.phase
 
   // All that was at stake is charged, and none of it is refunded.
   claim @timer.charged() == (old @timer).charged() + (old self).at_stake()
@@ -93,13 +94,13 @@ pub fn Sitting.keep_questions(edit self) {
       and settled.retired.is_empty()
       and every index, item in @sheet.items {
         settled.left_open.has(index)
-          == (earlier.gap.evidence is not :measured and item.is_exposed(@timer.closed.size))
+          == (earlier.gap.evidence is not :measured and item.is_exposed(@timer.current_section()))
       }
   }
 
   if not @has_choice() { return }
 
-  exposed = @sheet.exposed(@timer.closed.size)
+  exposed = @sheet.exposed(@timer.current_section())
   @timer.charge(@at_stake())
   @interruptions += @unsettled.map(each => Interruption {
     ..each,
@@ -123,7 +124,7 @@ pub fn Sitting.take_refund(edit self) {
   claim if (old self).has_choice() {
     every index, item in old @sheet.items {
       if item.is_seen() {
-        is_retired_fairly(item, @sheet.items[index], @sheet.items, @timer.closed.size)
+        is_retired_fairly(item, @sheet.items[index], @sheet.items, @timer.current_section())
           and not (item.status is :open and @sheet.items[index].status is :locked)
       } else {
         @sheet.items[index].status is :unseen | :open
@@ -134,7 +135,7 @@ pub fn Sitting.take_refund(edit self) {
   // The account names exactly those, under the choice's first interruption.
   claim every position, added in @interruptions[old @interruptions.size..] {
     added.left_open.is_empty() and every index, item in old @sheet.items {
-      added.retired.has(index) == (position == 0 and item.is_exposed(@timer.closed.size))
+      added.retired.has(index) == (position == 0 and item.is_exposed(@timer.current_section()))
     }
   }
 
@@ -151,7 +152,7 @@ fn Sitting.grant_refund(edit self, decision: Decision) {
   claim @refunded() == (old self).uncharged() and @has_granted(old self, decision)
   claim not @has_seen_question_in_play()
   claim every index, item in old @sheet.items {
-    is_retired_fairly(item, @sheet.items[index], @sheet.items, @timer.closed.size)
+    is_retired_fairly(item, @sheet.items[index], @sheet.items, @timer.current_section())
       and not (item.status is :open and @sheet.items[index].status is :locked)
   }
 
@@ -163,7 +164,7 @@ fn Sitting.grant_refund(edit self, decision: Decision) {
   }
 
   as_left = copy @sheet
-  _ = @sheet.retire_exposed(@timer.closed.size)
+  _ = @sheet.retire_exposed(@timer.current_section())
   @unsettled[0].retired = @sheet.changed_since(as_left)
   @interruptions += @unsettled.map(each => Interruption { ..each, decision })
   @unsettled.clear()

@@ -10,7 +10,7 @@ pub fn countdown(left: Millis) -> Text { clock_text(left.round_up(1000)) }
 
 // Names the section that's open, or the one that comes next.
 pub fn section_name(sitting: Sitting) -> Text {
-  section = sitting.timer.closed.size
+  section = sitting.timer.current_section()
   "{sitting.section_titles[section]} ({section + 1} of {sitting.section_titles.size})"
 }
 
@@ -83,7 +83,7 @@ pub fn consequences(sitting: Sitting, is_keeping: Bool) -> Text {
   }
 
   var text = "If you take the refund:"
-  for index in sitting.sheet.section(sitting.timer.closed.size) {
+  for index in sitting.sheet.section(sitting.timer.current_section()) {
     item = sitting.sheet.items[index]
     if item.is_editable() {
       text.add("\n  Question {report.number(item)} {effect_of_refund(item)}.")

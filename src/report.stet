@@ -210,7 +210,7 @@ fn outcome(sitting: Sitting, item: Item) -> Text {
       "locked as a draft. A spare was offered and was taken, so it was replaced by {name(spare)}"
     }
     :offered(_) => "locked as a draft, which counts. "
-      + if item.is_in(sitting.timer.closed.size) {
+      + if item.is_in(sitting.timer.current_section()) {
         "A spare is set aside and offered for it, and hasn't been taken"
       } else {
         "A spare was offered, and wasn't taken"

@@ -305,7 +305,7 @@ fn check_figures(report: Str, sitting: Sitting) {
     limit = as_clock(timer.limits[section])
     state = if section < timer.closed.size {
       "closed, {as_clock(timer.closed[section])} of {limit} used"
-    } else if section == timer.closed.size and timer.phase is :in_section {
+    } else if section == timer.current_section() and timer.phase is :in_section {
       "open, {as_clock(timer.used)} of {limit} used"
     } else {
       "not begun, {limit}"

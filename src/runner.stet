@@ -224,7 +224,7 @@ pub data Stage { section: Size, is_open: Bool, settled: Size, unsettled: Size }
 
 pub fn stage(sitting: Sitting) -> Stage {
   Stage {
-    section: sitting.timer.closed.size,
+    section: sitting.timer.current_section(),
     is_open: sitting.timer.phase is :in_section,
     settled: sitting.interruptions.size,
     unsettled: sitting.unsettled.size,
@@ -235,7 +235,7 @@ pub fn stage(sitting: Sitting) -> Stage {
 fn is_still_open(sitting: Sitting, computer: Machine) -> Bool {
   var later = copy sitting
   later.catch_up(computer.read_clocks(), false)
-  later.timer.closed.size == sitting.timer.closed.size
+  later.timer.current_section() == sitting.timer.current_section()
 }
 
 fn Runner.save(edit self) { @record_save(try_save(edit @file, @sitting)) }

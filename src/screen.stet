@@ -255,7 +255,7 @@ fn points_text(item: Item) -> Text { Int(item.question.points).with_noun("point"
 
 // Returns the position that's selected now.
 fn show_list(sitting: Sitting, selected: Size) -> Size {
-  indexes = sitting.sheet.section(sitting.timer.closed.size)
+  indexes = sitting.sheet.section(sitting.timer.current_section())
   columns = [
     ui.TableColumn { title: "  No.", width: :fit },
     ui.TableColumn { title: "Worth", width: :fit },
@@ -313,7 +313,7 @@ fn Screen.hide_question(edit self, index: Size) {
 }
 
 fn show_closing_warning(sitting: Sitting) {
-  indexes = sitting.sheet.section(sitting.timer.closed.size)
+  indexes = sitting.sheet.section(sitting.timer.current_section())
   blank = indexes.count(index => sitting.sheet.items[index].answer.is_blank())
   ui.label("Close {section_name(sitting)}?", style: alert)
   ui.label("You can't come back to it.", style: alert)

@@ -123,7 +123,7 @@ pub type Sitting {
   claim every method {
     if @refunded() > (old self).refunded() {
       every index, item in old @sheet.items {
-        not (item.is_seen() and @sheet.items[index].is_exposed(@timer.closed.size))
+        not (item.is_seen() and @sheet.items[index].is_exposed(@timer.current_section()))
       }
     }
   }
@@ -200,7 +200,7 @@ pub fn Sitting.current(self) -> Size? {
     @sheet.items[shown].is_seen()
       and @unsettled.is_empty()
       and @timer.phase is :in_section
-      and @sheet.items[shown].place?.section == @timer.closed.size
+      and @sheet.items[shown].place?.section == @timer.current_section()
   }
 
   if @has_choice() { return none }
@@ -300,8 +300,8 @@ spec fn Sitting.uncharged(self) -> Int { @refunded() + @at_stake() }
 // seen than there are spares for.
 spec fn Sitting.lacks_spares(self, time: Int) -> Bool {
   @timer.phase is :in_section
-    and @timer.used + time < @timer.limits[@timer.closed.size]
-    and not has_enough_spares(@sheet.items, @timer.closed.size)
+    and @timer.used + time < @timer.limits[@timer.current_section()]
+    and not has_enough_spares(@sheet.items, @timer.current_section())
 }
 
 // A gap gets exactly what the policy allows, unless the exam would end anyway or spares are
@@ -319,7 +319,7 @@ spec fn Sitting.has_seen_question_in_play(self) -> Bool {
   any item in @sheet.items {
     item.status is :open | :answered
       and item.place is some(place)
-      and place.section >= @timer.closed.size
+      and place.section >= @timer.current_section()
   }
 }
 
@@ -355,7 +355,7 @@ pub fn Sitting.catch_up(edit self, now: Reading, is_restart: Bool) {
   // they wait on a choice that `any_boot` allows.
   claim if old @mark is some(last) and not is_measured(last.reading, now) {
     if is_set_back(last.reading, now)
-        or has_enough_spares(old @sheet.items, old @timer.closed.size) {
+        or has_enough_spares(old @sheet.items, (old @timer).current_section()) {
       not @has_seen_question_in_play()
         or (@has_choice() and @policy.keep is :any_boot and not is_set_back(last.reading, now))
     }
@@ -378,10 +378,10 @@ pub fn Sitting.catch_up(edit self, now: Reading, is_restart: Bool) {
   // a choice had put that off.
   claim if old @mark is some(last) and @sheet != old @sheet {
     ((old self).has_choice()
-        or (@timer.closed.size == old @timer.closed.size
+        or (@timer.current_section() == (old @timer).current_section()
           and (@refunded() > (old self).refunded() or not is_measured(last.reading, now))))
       and every index, item in old @sheet.items {
-        is_retired_fairly(item, @sheet.items[index], @sheet.items, old @timer.closed.size)
+        is_retired_fairly(item, @sheet.items[index], @sheet.items, (old @timer).current_section())
       }
   }
 
@@ -405,7 +405,7 @@ pub fn Sitting.catch_up(edit self, now: Reading, is_restart: Bool) {
   claim every added in @interruptions[old @interruptions.size..] {
     every index, item in @sheet.items {
       added.left_open.has(index)
-        == (added.gap.evidence is not :measured and item.is_exposed(@timer.closed.size))
+        == (added.gap.evidence is not :measured and item.is_exposed(@timer.current_section()))
     }
   }
 
@@ -429,7 +429,7 @@ pub fn Sitting.catch_up(edit self, now: Reading, is_restart: Bool) {
       @account().size == (old self).account().size + 1
         and @account().last() is some(added)
         and added.gap == gap.between(last.reading, now, fate_after(last, is_restart))
-        and added.section == old @timer.closed.size
+        and added.section == (old @timer).current_section()
         and added.was_on_break == (old @timer.phase is :on_break)
     }
   }
@@ -460,10 +460,10 @@ fn Sitting.settle(edit self, missed: Gap) {
   claim @account().last() is some(added) and (old self).owes(missed, added.refund)
   claim @has_choice() == (old self).leaves_choice(missed)
   claim if @sheet != old @sheet {
-    @timer.closed.size == old @timer.closed.size
+    @timer.current_section() == (old @timer).current_section()
       and (@refunded() > (old self).refunded() or missed.evidence is not :measured)
       and every index, item in old @sheet.items {
-        is_retired_fairly(item, @sheet.items[index], @sheet.items, @timer.closed.size)
+        is_retired_fairly(item, @sheet.items[index], @sheet.items, @timer.current_section())
       }
   }
 
@@ -472,7 +472,7 @@ fn Sitting.settle(edit self, missed: Gap) {
   // Try the refund on copies, to see whether it helps and whether the spares are enough.
   var refunded_timer = copy @timer, retired_sheet = copy @sheet
   refunded_timer.charge(missed.length - granted.time)
-  has_spares = retired_sheet.retire_exposed(refunded_timer.closed.size)
+  has_spares = retired_sheet.retire_exposed(refunded_timer.current_section())
   if granted.time > 0 and refunded_timer.phase is :finished {
     granted = Refund { verdict: :too_late }
   }
@@ -481,11 +481,14 @@ fn Sitting.settle(edit self, missed: Gap) {
 
   is_retiring = must_retire(missed.evidence, granted.time > 0, has_spares)
   retired = if is_retiring { retired_sheet.changed_since(@sheet) } else { List<Size>() }
-  prove if not retired.is_empty() { @sheet.items[retired[0]].is_exposed(@timer.closed.size) }
+  prove if not retired.is_empty() {
+    @sheet.items[retired[0]].is_exposed(@timer.current_section())
+  }
+
   is_choice = @can_keep(missed) and (@has_choice() or not retired.is_empty())
   interruption = Interruption {
     gap: missed,
-    section: @timer.closed.size,
+    section: @timer.current_section(),
     was_on_break: @timer.phase is :on_break,
     refund: granted,
     retired: [],
@@ -497,7 +500,11 @@ fn Sitting.settle(edit self, missed: Gap) {
   @interruptions.push(Interruption {
     ..interruption,
     retired,
-    left_open: if missed.evidence is :measured { [] } else { @sheet.exposed(@timer.closed.size) },
+    left_open: if missed.evidence is :measured {
+      []
+    } else {
+      @sheet.exposed(@timer.current_section())
+    },
   })
 }
 

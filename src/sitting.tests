@@ -305,7 +305,7 @@ fn check_thinking_time(setup: Setup, steps: [Step]) {
       // All the real time with a question that can still be answered has been charged, or will be
       // if the question is kept.
       if sighting is some(seen)
-          and seen.section >= sitting.timer.closed.size
+          and seen.section >= sitting.timer.current_section()
           and item.status is not :locked | :replaced(_) | :offered(_) {
         thought = student.time - seen.time - seen.hidden
         expect thought <= student.charged() + student.at_stake() - seen.charged

@@ -8,10 +8,8 @@ pub type Timer {
   pub readonly limits: List<Millis>,  // one for each section
   pub readonly break_limit: Millis,
   pub readonly phase: Phase = :not_started,
-  // The time that each closed section took. Its size is the index of the section that's open, or
-  // of the one that comes next.
-  pub readonly closed: List<Millis> = [],
-  pub readonly used: Millis = 0,  // by the open section
+  pub readonly closed: List<Millis> = [],  // the time that each closed section took
+  pub readonly used: Millis = 0,           // by the open section
   pub readonly break_used: Millis = 0,
 }
   claim @closed.size <= @limits.size and (@phase is :finished) == (@closed.size == @limits.size)
@@ -31,8 +29,10 @@ pub spec fn Timer.charged(self) -> Int { @closed.sum() + @used + @break_used }
 // How long a running exam would last if the student did nothing more. What's left of the breaks
 // counts only while there's a break to come.
 pub spec fn Timer.time_to_end(self) -> Int {
-  has_break = @phase is :on_break or @closed.size + 1 < @limits.size
-  @limits[@closed.size..].sum() - @used + if has_break { @break_limit - @break_used } else { 0 }
+  has_break = @phase is :on_break or @current_section() + 1 < @limits.size
+  @limits[@current_section()..].sum()
+    - @used
+    + if has_break { @break_limit - @break_used } else { 0 }
 }
 
 pub fn Timer.new(limits: [Millis], break_limit: Millis) -> Timer {
@@ -48,14 +48,23 @@ pub fn Timer.is_running(self) -> Bool {
   @phase is :in_section | :on_break
 }
 
+// Returns the index of the section that's open, or else of the one that comes next. Once the exam
+// is over, that's past the last one.
+pub fn Timer.current_section(self) -> Size {
+  // Other claims are worded with this, so a slip here would change them too.
+  claim result == @closed.size
+
+  @closed.size
+}
+
 pub fn Timer.open_section(self) -> Size? {
-  if @phase is :in_section { @closed.size } else { none }
+  if @phase is :in_section { @current_section() } else { none }
 }
 
 // Returns the time until the open section or the break runs out.
 pub fn Timer.time_left(self) -> Millis? {
   match @phase {
-    :in_section => @limits[@closed.size] - @used
+    :in_section => @limits[@current_section()] - @used
     :on_break => @break_limit - @break_used
     :not_started | :finished => none
   }
@@ -96,7 +105,7 @@ pub fn Timer.charge(edit self, time: Millis) {
   }
 
   claim if old @phase is :in_section {
-    (@closed.size > old @closed.size) == (old @used + time >= @limits[old @closed.size])
+    (@closed.size > old @closed.size) == (old @used + time >= @limits[(old self).current_section()])
       and (@closed.size > old @closed.size or @phase is :in_section)
   }
 
@@ -112,7 +121,7 @@ pub fn Timer.charge(edit self, time: Millis) {
       if @closed.size == old @closed.size {
         @phase is :in_section and @used + rest == old @used + time
       } else {
-        old @used + time >= @limits[old @closed.size]
+        old @used + time >= @limits[(old self).current_section()]
       }
     }
 

@@ -218,7 +218,7 @@ fn Trial.see(edit self, index: Size) {
   question = @sitting.sheet.items[index].question
   first = Sighting {
     question,
-    section: @sitting.timer.closed.size,
+    section: @sitting.timer.current_section(),
     time: @time,
     charged: @charged(),
   }
@@ -314,7 +314,7 @@ fn Trial.answerable(self) -> List<Text> {
 
 // Whether the student has seen the question, and can still change its answer.
 pub fn Trial.can_answer(self, item: Item) -> Bool {
-  @sightings.get(item.question.id)?.section == @sitting.timer.closed.size
+  @sightings.get(item.question.id)?.section == @sitting.timer.current_section()
     and item.status is not :locked | :replaced(_) | :offered(_)
 }
 
@@ -325,7 +325,7 @@ fn Trial.lacks_spares(self) -> Bool {
     edit count = spares.get_or_insert((item.question.topic, item.question.points), 0)
     if item.place is none and item.set_aside_for is none { count += 1 }
     if @sightings.get(item.question.id) is some(seen)
-        and seen.section == @sitting.timer.closed.size
+        and seen.section == @sitting.timer.current_section()
         and not seen.is_finished
         and item.status is not :locked | :replaced(_) | :offered(_) {
       count -= 1
@@ -352,7 +352,7 @@ fn Trial.pass(edit self, seconds: Int, now: Reading, cause: Cause?) {
 
   can_keep = is_allowed
     and before.phase is :in_section
-    and before.used + @at_stake() + length < before.limits[before.closed.size]
+    and before.used + @at_stake() + length < before.limits[before.current_section()]
 
   // These are the two ways to gain time that README.md admits to.
   if has_rebooted and not is_caught and (@lacks_spares() or can_keep) {
@@ -376,7 +376,7 @@ fn Trial.pass(edit self, seconds: Int, now: Reading, cause: Cause?) {
       cause: why,
       from: @clocks.date,
       to: now.date,
-      section: before.closed.size,
+      section: before.current_section(),
       was_on_break: before.phase is :on_break,
       has_rebooted,
       is_caught,
