@@ -409,29 +409,19 @@ pub fn Sitting.catch_up(edit self, now: Reading, is_restart: Bool) {
     }
   }
 
-  // Every restart is in the account.
-  claim if is_restart and (old @timer).is_running() {
-    @account().size == (old self).account().size + 1
-  }
-
-  // Time that only the date shows may have been spent thinking, so the instructor is told of it.
-  claim if (old @timer).is_running() and old @mark is some(last) {
-    if (now.date - last.reading.date).ms() > elapsed(last.reading, now) + 5000 {
-      @account().size == (old self).account().size + 1
-    }
-  }
-
-  // Each of those, and each sleep and freeze, has its own gap and place. Nothing else is added.
-  claim if (old @timer).is_running() and old @mark is some(last) {
-    if not is_restart and is_steady(last.reading, now) {
-      @account().size == (old self).account().size
-    } else {
-      @account().size == (old self).account().size + 1
-        and @account().last() is some(added)
-        and added.gap == gap.between(last.reading, now, fate_after(last, is_restart))
-        and added.section == (old @timer).current_section()
-        and added.was_on_break == (old @timer.phase is :on_break)
-    }
+  // Each restart, sleep, freeze and jump of the date is in the account, with its own gap and place.
+  // Nothing else is added.
+  claim if (old @timer).is_running() {
+    old @mark is some(last)
+      and if not is_restart and is_steady(last.reading, now) {
+        @account().size == (old self).account().size
+      } else {
+        @account().size == (old self).account().size + 1
+          and @account().last() is some(added)
+          and added.gap == gap.between(last.reading, now, fate_after(last, is_restart))
+          and added.section == (old @timer).current_section()
+          and added.was_on_break == (old @timer.phase is :on_break)
+      }
   }
 
   // The refund that's due is given or put to the student, and is recorded with its reason.
