@@ -4,108 +4,84 @@ part of sitting
 // Accounts for all the time since the last mark, and makes a new one. A finished sitting keeps the
 // mark at which it was found to be over.
 pub fn Sitting.catch_up(edit self, now: Reading, is_restart: Bool) {
+  spec before = old self
+  spec was_running = before.timer.is_running()
+  spec section = before.timer.current_section()
+  spec mark = before.mark else Mark { reading: now }  // No time passes before the first mark.
+  spec then = mark.reading
+  spec unrecorded = gap.between(then, now, fate_after(mark, is_restart))
+
+  // The time. The next gap begins where this one ends, and the exam never starts by itself.
+  claim if before.timer.phase is not :finished { @mark == Mark { reading: now } }
+  claim if not was_running { self == Sitting { ..before, mark: @mark } }
+
   // Within one boot, every millisecond is charged, refunded or at stake in a choice.
-  claim if (old @timer).is_running() and @timer.phase is not :finished and old @mark is some(last) {
-    if last.reading.boot == now.boot and last.reading.uptime <= now.uptime {
-      @timer.charged() + @uncharged()
-        == (old @timer).charged() + (old self).uncharged() + now.uptime - last.reading.uptime
-    }
+  claim if was_running and @timer.phase is not :finished and is_measured(then, now) {
+    @timer.charged() + @uncharged()
+      == before.timer.charged() + before.uncharged() + now.uptime - then.uptime
   }
 
   // So is all that the clocks show across a reboot, up to the end of the exam, and nothing more.
-  claim if (old @timer).is_running() and old @mark is some(last) {
-    @timer.charged() - (old @timer).charged() == min(
-      elapsed(last.reading, now) - (@uncharged() - (old self).uncharged()),
-      (old @timer).time_to_end(),
-    )
+  claim if was_running {
+    @timer.charged() - before.timer.charged()
+      == min(elapsed(then, now) - (@uncharged() - before.uncharged()), before.timer.time_to_end())
   }
 
-  // The next gap begins where this one ends.
-  claim if old @timer.phase is not :finished { @mark == Mark { reading: now } }
+  // The questions. After a refund, none that was seen can be answered.
+  claim if @refunded() > before.refunded() { not @has_seen_question_in_play() }
 
-  // The exam doesn't start, or start again, by itself.
-  claim if not (old @timer).is_running() { self == Sitting { ..old self, mark: @mark } }
-
-  // After a refund, no question that was seen can be answered.
-  claim if @refunded() > (old self).refunded() { not @has_seen_question_in_play() }
-
-  // Nor after a reboot with no refund, unless the spares are too few and the date is plausible, or
-  // they wait on a choice that `any_boot` allows.
-  claim if old @mark is some(last) and not is_measured(last.reading, now) {
-    if is_set_back(last.reading, now)
-        or has_enough_spares(old @sheet.items, (old @timer).current_section()) {
-      not @has_seen_question_in_play()
-        or (@has_choice() and @policy.keep is :any_boot and not is_set_back(last.reading, now))
-    }
+  // Nor after a reboot with no refund, unless the date is plausible, and either the spares are too
+  // few or the questions wait on a choice that `any_boot` allows.
+  claim if not is_measured(then, now) and @has_seen_question_in_play() {
+    not is_set_back(then, now)
+      and (not has_enough_spares(before.sheet.items, section)
+        or (@has_choice() and @policy.keep is :any_boot))
   }
 
-  // A choice opens when questions would be taken away, and stands just as long as they can be kept.
-  claim if old @mark is some(last) {
-    (old self).leaves_choice(gap.between(last.reading, now, fate_after(last, is_restart)))
-      == @has_choice()
+  // They're taken away for no other reason, and not from a section that has run out, unless a
+  // choice had put that off.
+  claim if @sheet != before.sheet and not before.has_choice() {
+    @timer.current_section() == section
+      and (@refunded() > before.refunded() or not is_measured(then, now))
   }
 
-  // When it ends here, the student gets its refund.
+  // They go by the usual rules, and an unfinished one gets no spare only if a clock was set back.
+  claim if @sheet != before.sheet {
+    all_retired_fairly(before.sheet.items, @sheet.items, section)
+  }
+
+  claim is_set_back(then, now) or locks_no_unfinished(before.sheet.items, @sheet.items)
+
+  // The choice. It opens when questions would be taken away, and stands just as long as they can be
+  // kept. When it ends here, the student gets its refund.
+  claim @has_choice() == before.leaves_choice(unrecorded)
   claim if @has_choice() {
-    @interruptions == old @interruptions and @unsettled[..old @unsettled.size] == old @unsettled
+    @interruptions == before.interruptions
+      and @unsettled[..before.unsettled.size] == before.unsettled
   } else {
-    @has_granted(old self, :taken_for_student)
+    @has_granted(before, :taken_for_student)
   }
 
-  // Questions are taken away for no other reason, and not from a section that has run out, unless
-  // a choice had put that off.
-  claim if old @mark is some(last) and @sheet != old @sheet {
-    ((old self).has_choice()
-        or (@timer.current_section() == (old @timer).current_section()
-          and (@refunded() > (old self).refunded() or not is_measured(last.reading, now))))
-      and every index, item in old @sheet.items {
-        is_retired_fairly(item, @sheet.items[index], @sheet.items, (old @timer).current_section())
-      }
-  }
-
-  // An unfinished question is locked with no offer only if a clock was set back.
-  claim every index, item in old @sheet.items {
-    if item.status is :open and @sheet.items[index].status is :locked {
-      old @mark is some(last) and is_set_back(last.reading, now)
-    }
-  }
-
-  // The account names exactly the questions that were taken away, under the first interruption
-  // that's settled here.
-  claim every position, added in @interruptions[old @interruptions.size..] {
-    every index, item in @sheet.items {
-      added.retired.has(index)
-        == (position == 0 and item.status != (old @sheet.items)[index].status)
-    }
-  }
-
-  // It also names exactly those that stayed in play through a time that the uptime didn't measure.
-  claim every added in @interruptions[old @interruptions.size..] {
-    every index, item in @sheet.items {
-      added.left_open.has(index)
-        == (added.gap.evidence is not :measured and item.is_exposed(@timer.current_section()))
-    }
-  }
-
-  // Each restart, sleep, freeze and jump of the date is in the account, with its own gap and place.
-  // Nothing else is added.
-  claim if (old @timer).is_running() {
-    old @mark is some(last)
-      and if not is_restart and is_steady(last.reading, now) {
-        @account().size == (old self).account().size
-      } else {
-        @account().size == (old self).account().size + 1
-          and @account().last() is some(added)
-          and added.gap == gap.between(last.reading, now, fate_after(last, is_restart))
-          and added.section == (old @timer).current_section()
-          and added.was_on_break == (old @timer.phase is :on_break)
-      }
+  // The account. It gains each restart, sleep, freeze and jump of the date, and nothing else.
+  claim if was_running and (is_restart or not is_steady(then, now)) {
+    @account().size == before.account().size + 1
+      and @account().last() is some(added)
+      and added.gap == unrecorded
+      and added.section == section
+      and added.was_on_break == (before.timer.phase is :on_break)
+  } else {
+    @account().size == before.account().size
   }
 
   // The refund that's due is given or put to the student, and is recorded with its reason.
-  claim every added in @account()[(old self).account().size..] {
-    (old self).owes(added.gap, added.refund)
-      and @uncharged() == (old self).uncharged() + added.refund.time
+  claim every added in @account()[before.account().size..] {
+    before.owes(added.gap, added.refund) and @uncharged() == before.uncharged() + added.refund.time
+  }
+
+  // What's settled here names the questions that were taken away, and those that stayed in play.
+  claim names_retired(@interruptions[before.interruptions.size..], before.sheet.items, @sheet.items)
+  claim every added in @interruptions[before.interruptions.size..] {
+    names_left_open(added, @sheet.items, @timer.current_section())
   }
 
   if @timer.phase is :finished { return }
@@ -130,9 +106,7 @@ fn Sitting.settle(edit self, missed: Gap) {
   claim if @sheet != old @sheet {
     @timer.current_section() == (old @timer).current_section()
       and (@refunded() > (old self).refunded() or missed.evidence is not :measured)
-      and every index, item in old @sheet.items {
-        is_retired_fairly(item, @sheet.items[index], @sheet.items, @timer.current_section())
-      }
+      and all_retired_fairly(old @sheet.items, @sheet.items, @timer.current_section())
   }
 
   var granted = refund.allowed(@policy, missed, @policy.allowance - @refunded() - @at_stake())

@@ -38,3 +38,22 @@ spec fn Sitting.has_seen_question_in_play(self) -> Bool {
       and place.section >= @timer.current_section()
   }
 }
+
+// Whether the first of the interruptions names exactly the questions that were taken away, and the
+// others name none.
+spec fn names_retired(settled: [Interruption], before: [Item], after: [Item]) -> Bool {
+  before.size == after.size and every position, added in settled {
+    every index, item in after {
+      added.retired.has(index) == (position == 0 and item.status != before[index].status)
+    }
+  }
+}
+
+// Whether it names exactly the questions that stayed in play through a time that the uptime didn't
+// measure.
+spec fn names_left_open(settled: Interruption, items: [Item], section: Size) -> Bool {
+  every index, item in items {
+    settled.left_open.has(index)
+      == (settled.gap.evidence is not :measured and item.is_exposed(section))
+  }
+}

@@ -151,17 +151,10 @@ fn Sitting.grant_refund(edit self, decision: Decision) {
   claim @interruptions.size == old @interruptions.size + old @unsettled.size
   claim @refunded() == (old self).uncharged() and @has_granted(old self, decision)
   claim not @has_seen_question_in_play()
-  claim every index, item in old @sheet.items {
-    is_retired_fairly(item, @sheet.items[index], @sheet.items, @timer.current_section())
-      and not (item.status is :open and @sheet.items[index].status is :locked)
-  }
-
-  claim every position, added in @interruptions[old @interruptions.size..] {
-    added.left_open.is_empty() and every index, item in @sheet.items {
-      added.retired.has(index)
-        == (position == 0 and item.status != (old @sheet.items)[index].status)
-    }
-  }
+  claim all_retired_fairly(old @sheet.items, @sheet.items, @timer.current_section())
+  claim locks_no_unfinished(old @sheet.items, @sheet.items)
+  claim names_retired(@interruptions[old @interruptions.size..], old @sheet.items, @sheet.items)
+  claim every added in @interruptions[old @interruptions.size..] { added.left_open.is_empty() }
 
   as_left = copy @sheet
   _ = @sheet.retire_exposed(@timer.current_section())

@@ -201,6 +201,18 @@ pub spec fn is_retired_fairly(
   }
 }
 
+pub spec fn all_retired_fairly(before: [Item], after: [Item], first_section: Size) -> Bool {
+  before.size == after.size
+    and every index, item in before { is_retired_fairly(item, after[index], after, first_section) }
+}
+
+// Whether no unfinished question was locked without the offer of a spare.
+pub spec fn locks_no_unfinished(before: [Item], after: [Item]) -> Bool {
+  before.size == after.size and every index, item in before {
+    not (item.status is :open and after[index].status is :locked)
+  }
+}
+
 pub spec fn Sheet.questions(self) -> [Question] { @items.map(item => item.question) }
 
 pub fn Sheet.new(paper: Paper) -> Sheet {

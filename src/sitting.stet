@@ -8,8 +8,8 @@ import ./millis { Millis }
 import ./paper { Keep, Paper, Policy, all_differ }
 import ./refund { Refund }
 import ./sheet {
-  Item, Sheet, answers_still_count, follows, has_enough_spares, has_spares_for_open, is_new_to,
-  is_retired_fairly, same_answers,
+  Item, Sheet, all_retired_fairly, answers_still_count, follows, has_enough_spares,
+  has_spares_for_open, is_new_to, is_retired_fairly, locks_no_unfinished, same_answers,
 }
 import ./timer { Timer }
 
