@@ -1,4 +1,5 @@
-// Several runners on one folder's name, while the folder is replaced, copied and put back.
+// Several runners on one folder's name, while the folder is replaced, copied and put back. The
+// tests of this that run the whole program are in folders_scenarios.tests.
 import io
 import tasks
 import unix { FakeProcess, Process }

@@ -1,73 +1,15 @@
 // These tests sit the sample exam, by typing into the real main on a simulated machine.
-import io
-import sim
 import unix
 import extra/term_ui as ui
-import extra/tui
 import server/scenarios {
   HostProcess, becomes_true, move_clock, power_loss, read_file_bytes, remove_file, run_command,
-  set_disk_fault, start_command, wait, write_file,
+  set_disk_fault, wait,
 }
 import ./keyboard { back, close_section, ctrl, go_on, list, quit, take_spare }
-import ./main
-import ./samples { begun, boot_id }
-
-fn with_sitting(keep: Str = "never", scene: fn()) {
-  exam = samples.exam_json_with(keep).replace(`"breaks": "5m"`, `"breaks": "20s"`)
-  scenarios.run(
-    main.main,
-    autostart: false,
-    files: [("exam.json", exam), (boot_id, "first")],
-    () => {
-      issue_to("bo")
-      scene()
-    },
-  )
+import ./program {
+  appears, begin, issue_instead, power_cut, press, report_text, shown, sit, with_sitting,
 }
-
-fn issue_to(student: Str) {
-  expect run_command("issue exam.json {student} desk").exit_code == 0
-}
-
-fn issue_instead(exam: Str) {
-  write_file("exam.json", exam)
-  remove_file("desk/sitting")
-  issue_to("bo")
-}
-
-// The power fails, and a new boot begins. The simulated uptime doesn't start again, so only the
-// date is moved on.
-fn power_cut(time: Duration) {
-  power_loss()
-  move_clock(time)
-  write_file(boot_id, "second")
-}
-
-fn shown(student: HostProcess) -> Text {
-  var pane = tui.Pane.new(80, 24, 0)
-  _ = pane.push(student.terminal_output().bytes)
-  pane.frame(0).text()
-}
-
-// Types the keys, and waits for the screen to show the text.
-fn press(student: HostProcess, keys: Str, expected: Str) {
-  student.type_text(keys)
-  expect becomes_true(2s, () => shown(student).contains(expected))
-}
-
-fn sit(expected: Str) -> HostProcess {
-  student = start_command("sit desk", has_terminal: true)
-  press(student, "", expected)
-  student
-}
-
-fn begin() -> HostProcess {
-  student = sit("Press Ctrl-G to begin")
-  press(student, go_on, "Write 13 in binary.")
-  student
-}
-
-fn report_text() -> Text { run_command("report desk").stdout }
+import ./samples { begun }
 
 test "a student sits a whole exam" with scenarios {
   with_sitting(() => {
@@ -202,24 +144,6 @@ test "Ctrl-Q and Ctrl-C quit from the list" with scenarios {
   })
 }
 
-test "only one of two runners that start together gets the sitting" with scenarios {
-  with_sitting(() => {
-    runners = simulate(only: [], () => {
-      started = [
-        start_command("sit desk", has_terminal: true),
-        start_command("sit desk", has_terminal: true),
-      ]
-      wait(1s)
-      started
-    })
-
-    wait(5s)  // The simulation may have held either of them up.
-    expect runners.count(each => shown(each).contains("Press Ctrl-G")) == 1
-    expect runners.count(each => each.exit_code() == 1 and shown(each).contains("already running"))
-      == 1
-  })
-}
-
 test "sit needs a terminal, and never starts a sitting afresh" with scenarios {
   with_sitting(() => {
     expect run_command("sit desk").stderr == "examclock: the exam needs a terminal\n"
@@ -227,105 +151,6 @@ test "sit needs a terminal, and never starts a sitting afresh" with scenarios {
     expect run_command("sit desk", has_terminal: true).exit_code == 1
     expect read_file_bytes("desk/sitting") is none
   })
-}
-
-const different_sitting = "now holds a different sitting"
-
-test "a runner that was left open leaves a later sitting alone" with scenarios {
-  with_sitting(() => {
-    forgotten = sit("Press Ctrl-G to begin")
-    io.remove_tree("desk")
-    issue_to("bo")
-
-    student = begin()
-    press(student, "1101\t47" + close_section + go_on + "no sync" + close_section, "exam is over")
-    student.type_text(quit)
-    expect student.wait_for_exit(1s) == 0
-    finished = report_text()
-    expect ["Finished", "> 1101\n", "> 47\n", "> no sync\n"].all(text => finished.contains(text))
-
-    if each(false, true) {
-      press(forgotten, go_on, different_sitting)
-      expect not forgotten.terminal_output().contains("Write")
-    }
-
-    if each(true, false) {
-      forgotten.type_text(quit)
-      expect forgotten.wait_for_exit(1s) == 1
-      expect forgotten.terminal_output().contains("weren't saved: the folder {different_sitting}")
-    } else {
-      forgotten.signal(:hup)
-      expect forgotten.wait_for_exit(1s) is not none
-    }
-
-    expect report_text() == finished
-  })
-}
-
-test "an exam under way is hidden when its folder is issued to another student" with scenarios {
-  with_sitting(() => {
-    student = begin()
-    press(student, "11", "Saved as a draft")
-    io.rename("desk", "moved")
-    issue_to("ann")
-    issued = report_text()
-    expect issued.contains("Student: ann\nNOT STARTED")
-
-    wait(3s)
-    expect report_text() == issued
-    expect shown(student).contains(different_sitting) and not shown(student).contains("Write")
-    student.type_text(quit)
-    expect student.wait_for_exit(1s) == 1 and report_text() == issued
-    expect run_command("report moved").stdout.contains("> 11\n")
-  })
-}
-
-test "a folder that's issued in the middle of a save is left alone" with scenarios {
-  with_sitting(() => {
-    student = begin()
-    operation = each(1..=30)
-    (_, issued) = sim.pause_at_file_operation(
-      operation,
-      1s,
-      () => {
-        student.type_text("11\t")
-        wait(100ms)
-      },
-      _ => {
-        io.rename("desk", "moved")
-        issue_to("ann")
-        report_text()
-      },
-    )
-
-    wait(3s)
-    if issued is some(text) {
-      expect report_text() == text and text.contains("Student: ann")
-    }
-
-    if operation == 30 { expect issued is none }  // So no operation was left out.
-  })
-}
-
-test "an exam goes on when its folder is moved away and back" with scenarios {
-  with_sitting(() => {
-    student = begin()
-    press(student, "11", "Saved as a draft")
-    io.rename("desk", "moved")
-    wait(2s)
-    expect shown(student).contains("NOT SAVED") and not shown(student).contains(different_sitting)
-    io.rename("moved", "desk")
-    press(student, "", "Saved as a draft")
-    press(student, "01\t", "Write 0x2F")
-    expect report_text().contains("> 1101\n")
-  })
-}
-
-// Types the keys, and returns whether the text then appears. It may not, if something has failed.
-fn appears(student: HostProcess, keys: Str, text: Str) -> Bool {
-  if student.exit_code() is none { student.type_text(keys) }
-  wait(1500ms)
-  shown(student).contains(text)
 }
 
 test "whatever fails, nothing that the screen has shown is taken back" with scenarios {
