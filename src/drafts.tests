@@ -1,4 +1,5 @@
-// What becomes of a draft after an interruption, from the keys to the report.
+// What becomes of a draft after an interruption, from the keys to the report. The tests of this
+// that run the whole program, as on a slow disk, are in drafts_scenarios.tests.
 import unix { FakeProcess, Process }
 import ./keyboard { back, close_section, ctrl, go_on, paste, take_spare, up }
 import ./samples { boot_id, riddles }

@@ -2,8 +2,8 @@
 // codes, signals, slow disks and power cuts that lose what wasn't synced, but it can't sleep.
 import extra/tui
 import server/scenarios {
-  HostProcess, becomes_true, move_clock, power_loss, remove_file, run_command, start_command, wait,
-  write_file,
+  HostProcess, becomes_true, move_clock, power_loss, remove_file, run_command, set_disk_fault,
+  start_command, wait, write_file,
 }
 import ./keyboard { go_on }
 import ./main
@@ -39,6 +39,9 @@ pub fn power_cut(time: Duration) {
   move_clock(time)
   write_file(boot_id, "second")
 }
+
+// A save makes two syncs.
+pub fn slow_down_saves(time: Duration) { set_disk_fault(:slow(time / 2)) }
 
 pub fn shown(student: HostProcess) -> Text {
   var pane = tui.Pane.new(80, 24, 0)
