@@ -92,7 +92,7 @@ test "an offer stands through moves, and ends with its section" {
   expect not report_text().contains("Replaced questions") and not report_text().contains("bin-2")
 }
 
-test "any other key cancels the question about giving a draft up" {
+test "any key but Ctrl-Y cancels the question about giving a draft up" {
   var student = offered_a_spare()
   student.press(ctrl('n'))
   student.press(each("y", "\r", "\t", ctrl('n'), go_on, ctrl('x'), ctrl('z'), up, paste("y")))
@@ -100,7 +100,7 @@ test "any other key cancels the question about giving a draft up" {
   expect student.sees("Write 13 in binary.") and student.sees_offer()
 }
 
-test "so does an interruption, even one that Ctrl-Y is the first to find" {
+test "an interruption cancels giving a draft up, even if Ctrl-Y is the first to find it" {
   var student = offered_a_spare()
   student.press(ctrl('n'))
   Process.time_asleep += each(1s, 20s)
@@ -190,7 +190,7 @@ test "a spare that's waiting to be saved ends with its runner" {
   expect counted().contains("> 11\n") and not report_text().contains("bin-2")
 }
 
-test "a choice whose save failed takes effect when the disk works again" {
+test "a spare whose save failed is taken when the disk works again" {
   var student = offered_a_spare()
   student.press(ctrl('n'))
   Fs.free_bytes = 0
@@ -202,7 +202,7 @@ test "a choice whose save failed takes effect when the disk works again" {
   expect report_text().contains("> 11\n")
 }
 
-test "but the offer wasn't taken if the section has run out by then" {
+test "a spare whose save failed isn't taken if the section runs out before the disk works" {
   var student = offered_a_spare()
   Fs.free_bytes = 0
   student.press(take_spare)

@@ -86,6 +86,6 @@ test "a draft stops counting just if its spare is saved while the section is ope
   check_late_spare(if is_renamed { :error_after(1) } else { :full }, failing, save_time)
 }
 
-test "so it counts if that save begins in time, and ends too late" with scenarios {
+test "a draft counts if its spare's save begins in time, and ends too late" with scenarios {
   check_late_spare(:full, 6, 3)
 }

@@ -55,7 +55,7 @@ test "a runner knows its own sitting, however far its failed saves got" {
 // This build would write the same sitting with other bytes.
 const before_keeping: [u8] = embed "../test/before-keeping.sitting"
 
-test "so it does if an older build wrote it" {
+test "a runner knows its own sitting if an older build wrote it" {
   Fs.files["desk/sitting"] = copy before_keeping
   var student = sit()
   student.press(go_on)

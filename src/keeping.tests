@@ -181,7 +181,7 @@ test "an interruption that takes no question away has no choice" {
   expect resting.sees("Refunded 0:20") and not resting.sees("Ctrl-K")
 }
 
-test "nor has one that finds every seen question already locked" {
+test "an interruption that finds every seen question already locked has no choice" {
   var student = a_minute_in("11")
   student.close_lid(20s)
   student.press(take_refund)
@@ -189,7 +189,7 @@ test "nor has one that finds every seen question already locked" {
   expect student.sees("Refunded 0:19") and not student.sees("Ctrl-K")
 }
 
-test "nor has one for which the spares are too few" {
+test "an interruption for which the spares are too few has no choice" {
   var student = begin(Paper { ..paper_with(:any_boot), spares: [] })
   student.press("11")
   student.close_lid(20s)
@@ -198,7 +198,7 @@ test "nor has one for which the spares are too few" {
   expect student.answer() == "1101"
 }
 
-test "any other key cancels the confirmation" {
+test "any key but Ctrl-Y cancels confirming a choice" {
   var student = a_minute_in("11")
   student.close_lid(20s)
   student.press(each(ctrl('k'), ctrl('r')))
@@ -208,7 +208,7 @@ test "any other key cancels the confirmation" {
   expect student.is_offered("0:20", "9:00", "8:40")
 }
 
-test "so does an interruption, even one that Ctrl-Y is the first to find" {
+test "an interruption cancels confirming a choice, even if Ctrl-Y is the first to find it" {
   var student = a_minute_in("11")
   student.close_lid(20s)
   student.press(each(ctrl('k'), ctrl('r')))

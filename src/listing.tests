@@ -181,7 +181,7 @@ test "a restart goes back to the question, and not to the list" {
   expect student.sees("Question 2 of 2") and student.has_draft("4")
 }
 
-test "so does any other interruption, even one that a key is the first to find" {
+test "an interruption ends the list, even if a key is the first to find it" {
   keep = each(Keep.not_allowed, :same_boot)
   var student = at_the_list(keep)
   student.press(up)
@@ -265,7 +265,7 @@ test "no line is made seen by scrolling, or by a larger window" {
   expect student.shown.count("(not opened yet)") == 59 and report_text().count("never shown") == 59
 }
 
-test "nor by a list that opens far down" {
+test "no line is made seen by a list that opens far down" {
   var student = begin(riddles(60))
   student.press(back + list)
   expect student.selects("1.60") and student.listed().size == 20
@@ -299,7 +299,7 @@ type Moves = List<Move> where it.size <= 25
 // What the student expects of a question, from their own keys.
 type Expected { answer: Text = "", state: Text = "no answer", is_opened: Bool = false }
 
-// The ticket's rules, for a section of three questions whose spares never run out.
+// The list's rules, for a section of three questions whose spares never run out.
 type Model {
   lines: List<Expected> = [Expected { is_opened: true }, Expected {}, Expected {}],
   current: Int = 0,

@@ -279,7 +279,7 @@ test "the refund is taken for the student when keeping would leave no time" {
   expect sitting.timer.time_left() == 20_000 and sitting.sheet.items[0].status == :offered(3)
 }
 
-test "so it is after a reboot under same_boot" {
+test "the refund is taken for the student after a reboot under same_boot" {
   var sitting = choosing(:same_boot)
   sitting.reboot(1m)
   expect not sitting.has_choice() and sitting.refunded() == 75_000
@@ -383,7 +383,7 @@ test "a student who never keeps their questions gets just what they would with n
   check_against_twin(setup, steps + [Step.take_refund])
 }
 
-test "so they do after any short run of steps in a choice" {
+test "taking the refund after any short run of steps is the same as having no choice" {
   setup = each(choice_setups())
   for run in runs_in_a_choice(each(choice_steps())) {
     check_against_twin(setup, run + [Step.take_refund])
