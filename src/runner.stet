@@ -202,6 +202,13 @@ fn Runner.retry_save(edit self) {
 // failing save may outlast the section, and the draft would then be lost for a question that the
 // student never saw.
 fn Runner.take_spare(edit self) {
+  spec chosen = (old @sitting).current()
+  claim other_answers_still_count(old @sitting.sheet.items, @sitting.sheet.items, chosen)
+
+  // The spare has no offer of its own, so a second request can't give up another answer.
+  claim @sitting == old @sitting
+    or (@sitting.current() is some(spare) and @sitting.sheet.items[spare].status is :open)
+
   @draft = @current_answer()
   var taken = copy @sitting
   taken.take_spare()
