@@ -30,12 +30,13 @@
     never shows me a question that I haven't seen.
 
 ## Other rules
-- The exam starts at the student's Ctrl-G. It has no opening or closing date.
+- An exam has no opening or closing date.
 - Breaks come only between sections, so that no open question can be thought over in one. When the
   breaks are used up, the next section starts by itself.
-- A section can be closed early. Its unused time is lost, and its drafts count as answers.
+- When a section closes, its unused time is lost, and its drafts count as answers.
 - Editing a finished answer makes it a draft again, until the student moves on.
-- Spares are used in the file's order. A question that was never shown isn't replaced.
+- Spares are used in the file's order. A draft that has an offer needs no other spare in a later
+  interruption.
 - The list says `no answer` of a blank question even if it's locked, so that it agrees with the
   count that's shown before a section is closed.
 - If the save after Ctrl-Y fails, the spare is taken or the choice is settled at the first save that
@@ -58,14 +59,25 @@
 - A folder can be carried to another computer. That counts as a reboot, measured by the date alone.
   Computers are told apart by /etc/machine-id, or by their host names if it holds no real id.
 - While a save is failing, the exam is hidden, the clock runs and the save is tried every second.
-- Ctrl-Z does nothing. SIGTERM or a closed terminal saves what was typed, and counts as a kill, or
-  as a reboot if one follows.
+  Quitting then exits with 1.
+- Ctrl-Z doesn't suspend the runner. Like a key that's typed while the exam is hidden, it cancels a
+  question about a spare or a choice, but not one about closing the section.
+- SIGTERM or a closed terminal saves what was typed, and counts as a kill, or as a reboot if one
+  follows.
 - To an open runner, any file but the one that it last read or saved is a different sitting, even a
   damaged one or an earlier copy of its own. One that's idle finds that out at its next save.
 - An open runner saves its file again if that's deleted, but only in the folder that it was read
   from, and not in an empty one that has taken that folder's name.
-- `issue` never overwrites a sitting, and `sit` never creates one. A damaged one is refused.
+- `issue` never overwrites a sitting, and `sit` never creates one. A sitting is refused as damaged
+  if its checksum is wrong, a total is over its limit, a replacement or an offer doesn't match, a
+  question was seen before its section, or it has an open choice that its setting, its time or its
+  spares rule out. That its questions all differ is checked only when it's issued.
 - A folder holds nothing about other students. Its report leaves out questions that weren't shown,
   since the student can run it too. The report's dates are in UTC, and stop at the years 0 and 9999.
+- The report says whether each offer was taken, how each choice was settled and for how much, and
+  whether one is still open.
+- In the report, a tab in a question or an answer becomes spaces up to the next multiple of 8
+  columns, and any other control character or direction mark becomes U+FFFD.
 - An exam file is refused for an unknown field, a repeated id or question text, an empty section, or
-  a time of over a year. `extra_percent` is at most 65,535.
+  a time of over a year. `extra_percent` is at most 65,535. Texts that differ only in spacing,
+  invisible characters or how an accent was typed are repeats.
