@@ -176,6 +176,12 @@ pub fn Runner.act(edit self, action: Action) {
   before = stage(@sitting)
   @sitting.catch_up(@machine.read_clocks(), false)
 
+  // So far only a waiting draft can have been given up, and no other offer has come in its place.
+  prove other_answers_still_count(old @sitting.sheet.items, @sitting.sheet.items, chosen)
+  prove if stage(@sitting) == before and @sitting.current() is some(index) {
+    (old @sitting).current() == index or @sitting.sheet.items[index].status is not :offered(_)
+  }
+
   // A key that was meant for one section mustn't act on the next.
   if action is :quit or stage(@sitting) == before {
     match action {
