@@ -60,8 +60,8 @@
   Computers are told apart by /etc/machine-id, or by their host names if it holds no real id.
 - While a save is failing, the exam is hidden, the clock runs and the save is tried every second.
   Quitting then exits with 1.
-- Ctrl-Z doesn't suspend the runner. Like a key that's typed while the exam is hidden, it cancels a
-  question about a spare or a choice, but not one about closing the section.
+- Any other key cancels a step that's waiting for Ctrl-Y, except that closing a section outlasts
+  Ctrl-Z and keys that are typed while the exam is hidden. Ctrl-Z never suspends the runner.
 - SIGTERM or a closed terminal saves what was typed, and counts as a kill, or as a reboot if one
   follows.
 - To an open runner, any file but the one that it last read or saved is a different sitting, even a
@@ -72,8 +72,8 @@
   if its checksum is wrong, a total is over its limit, a replacement or an offer doesn't match, a
   question was seen before its section, or it has an open choice that its setting, its time or its
   spares rule out. That its questions all differ is checked only when it's issued.
-- A folder holds nothing about other students. Its report leaves out questions that weren't shown,
-  since the student can run it too. The report's dates are in UTC, and stop at the years 0 and 9999.
+- A folder holds nothing about other students. The report's dates are in UTC, and stop at the years
+  0 and 9999.
 - The report says whether each offer was taken, how each choice was settled and for how much, and
   whether one is still open.
 - In the report, a tab in a question or an answer becomes spaces up to the next multiple of 8

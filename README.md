@@ -55,8 +55,8 @@ A command exits with 1 if it fails, and with 2 if its command line is wrong.
 | Ctrl-R or Ctrl-K, then Ctrl-Y | Takes the refund or keeps the questions, when there's a choice |
 | Ctrl-Q or Ctrl-C | Quits, with the clock still running |
 
-Another key in place of Ctrl-Y cancels the step, and so does an interruption. An answer is saved as
-it's typed. It's a *draft* until the student moves on from it, and then it's *finished*.
+Typing in place of Ctrl-Y cancels the step, and so does Esc or an interruption. An answer is saved
+as it's typed. It's a *draft* until the student moves on from it, and then it's *finished*.
 
 ### Editing an answer
 | Keys | What they do |
@@ -110,8 +110,9 @@ If there are too few spares for that, nothing is refunded, and the questions sta
 was caught being set back. The report marks each one that stayed open over a reboot STAYED OPEN.
 
 An offer stands until its section closes, and the clock runs meanwhile. If the student takes it, the
-spare has the question's place for good, and the report lists the draft among the replaced questions,
-which don't count. A spare that's set aside serves no other question, even if it's never taken.
+spare has the question's place for good, and the report lists the draft among the replaced
+questions, which don't count. A spare that's set aside serves no other question, even if it's never
+taken.
 
 ### Keeping the questions
 `outages.keep` can let a student turn the refund down. `same_boot` allows that after an interruption
